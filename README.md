@@ -1,0 +1,3 @@
+# Reading the Swells
+
+A cooperative navigation game, played over TCP with a plain line client.

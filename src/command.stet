@@ -1,0 +1,28 @@
+// Reads the lines that players type.
+import ./refusal { Refusal }
+
+// The name of a player or a canoe. Others see it, so it mustn't be able to pass for a message.
+pub type Name = Text where 1 <= it.size <= 20, it.bytes.all(byte => byte is 'a'..='z' | '0'..='9')
+
+pub type Command = help | quit | join(canoe: Name, name: Name) | leave | aboard(Action)
+
+// What a member of a crew can do.
+pub type Action = say(Text)
+
+pub fn parse(line: [u8]) -> Command fails Refusal {
+  text = (line.utf8() else fail Refusal.unprintable).replace("\t", " ")
+  if text.chars.any(char => char.is_unsafe_to_print()) { fail Refusal.unprintable }
+
+  lowered = text.lower_ascii()
+  match lowered.words().list() {
+    ["help"] => :help
+    ["quit"] => :quit
+    ["join", canoe, name] => :join(parse_name(canoe), parse_name(name))
+    ["join", ..] => fail Refusal.bad_name
+    ["leave"] => :leave
+    ["say", _, ..] => :aboard(:say(text.trim()["say".size..].trim()))
+    else => fail Refusal.unknown_command
+  }
+}
+
+fn parse_name(word: Str) -> Name fails Refusal { Name.of(word) else fail Refusal.bad_name }

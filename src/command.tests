@@ -1,0 +1,14 @@
+expect parse("  JOIN Tern\tAnn ") == :join("tern", "ann")
+expect parse(" Say  Fair winds, Zoë ") == :aboard(:say("Fair winds, Zoë"))
+expect parse("join tern") fails :bad_name
+expect parse("join tern ann:") fails :bad_name
+expect parse("join tern {"a".repeat(21)}") fails :bad_name
+expect parse("say hi\rbo leaves.") fails :unprintable
+expect parse([0xff]) fails :unprintable
+expect parse("dance") fails :unknown_command
+
+test "any line is read or refused" (start: Start, rest: List<u8>) {
+  _ = parse(concat([start.name, " ", rest])) catch _ { return }
+}
+
+type Start = join | say

@@ -1,0 +1,94 @@
+// The state that all connections share: who is in which canoe, and what each has yet to be sent.
+// A change runs on a draft, so a refusal or a panic leaves the state as it was.
+import shared_state { SharedState, Table, Tx, Visitor }
+import tasks
+import ./command { Action, Name }
+import ./crew { Crew, Message, PlayerId }
+import ./refusal { Refusal }
+
+const max_outbox_size = 64 << 10  // A player who falls further behind than this is disconnected.
+const output_added = tasks.Notify.new()
+
+pub shared port Shared = SharedState<Harbor>
+
+// If `is_last` is set, the connection ends once `text` has been sent.
+pub data Outbox { text: Text = "", is_last: Bool = false }
+
+data Player { canoe: Name? = none, outbox: Outbox = Outbox {} }
+
+pub type Harbor {
+  players: Table<PlayerId, Player> = Table(),
+  crews: Table<Text, Crew> = Table(),
+  next_id: Int = 0,
+}
+
+fn Harbor.visit_tables(edit self, edit visitor: Visitor) {
+  @players.visit(edit visitor)
+  @crews.visit(edit visitor)
+}
+
+pub fn new() -> SharedState<Harbor> { shared_state.new(Harbor {}, Harbor.visit_tables) }
+
+// This is woken whenever the player's outbox grows.
+pub fn output_for(id: PlayerId) -> tasks.Notify { output_added.derive(Int(id)) }
+
+pub fn Harbor.connect(edit self) -> PlayerId {
+  id = PlayerId(@next_id)
+  @next_id += 1
+  @players.put(id, Player {})
+  id
+}
+
+pub fn Harbor.disconnect(edit self, edit tx: Tx, id: PlayerId) {
+  if @players.at(id).canoe is some(canoe) { @remove_from_crew(edit tx, id, canoe) }
+  @players.remove(id)
+}
+
+pub fn Harbor.join(edit self, edit tx: Tx, id: PlayerId, canoe: Name, name: Name) fails Refusal {
+  if @players.at(id).canoe is not none { fail Refusal.already_aboard }
+  messages = @crews.get_or_insert(canoe, Crew()).join(id, name)
+  @players.at_to_edit(id).canoe = canoe
+  @deliver(edit tx, messages)
+}
+
+pub fn Harbor.leave(edit self, edit tx: Tx, id: PlayerId) fails Refusal {
+  canoe = @players.at_to_edit(id).canoe.take() else fail Refusal.not_aboard
+  @remove_from_crew(edit tx, id, canoe)
+  @tell(edit tx, id, "You leave {canoe}.")
+}
+
+pub fn Harbor.act(edit self, edit tx: Tx, id: PlayerId, action: Action) fails Refusal {
+  canoe = @players.at(id).canoe else fail Refusal.not_aboard
+  messages = @crews.at(canoe).act(id, action)
+  @deliver(edit tx, messages)
+}
+
+fn Harbor.remove_from_crew(edit self, edit tx: Tx, id: PlayerId, canoe: Str) {
+  messages = @crews.at_to_edit(canoe).leave(id)
+  if @crews.at(canoe).is_empty() { @crews.remove(canoe) }
+  @deliver(edit tx, messages)
+}
+
+fn Harbor.deliver(edit self, edit tx: Tx, messages: [Message]) {
+  for message in messages { @tell(edit tx, message.to, message.text) }
+}
+
+pub fn Harbor.tell(edit self, edit tx: Tx, id: PlayerId, text: Str) {
+  edit outbox = @players.at_to_edit(id).outbox
+  if outbox.is_last { return }
+  outbox.is_last = outbox.text.size + text.size > max_outbox_size
+  outbox.text.add(if outbox.is_last { "! You fell too far behind." } else { text })
+  outbox.text.push('\n')
+  tx.wake_all(output_for(id))
+}
+
+pub fn Harbor.dismiss(edit self, edit tx: Tx, id: PlayerId) {
+  @tell(edit tx, id, "Fair winds.")
+  @players.at_to_edit(id).outbox.is_last = true
+}
+
+pub fn Harbor.has_output(self, id: PlayerId) -> Bool { @players.at(id).outbox.text != "" }
+
+pub fn Harbor.take_outbox(edit self, id: PlayerId) -> Outbox {
+  replace(edit @players.at_to_edit(id).outbox, Outbox {})
+}

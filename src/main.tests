@@ -1,0 +1,80 @@
+// These tests run the real main on a simulated network and clock.
+import server/scenarios { checkpoint, close, send_sigterm, wait, write_bytes }
+
+fn with_server(scenario: fn()) {
+  scenarios.run(main, settings: ["--listen", "127.0.0.1:8090"], scenario)
+}
+
+// Sends a line on the player's connection, and returns what arrives within a second.
+fn send(player: Str, line: Str) -> Text { write_bytes(player, "{line}\n", 1s).bytes().utf8_lossy() }
+
+fn receive(player: Str) -> Text { write_bytes(player, "", 1s).bytes().utf8_lossy() }
+
+// Puts the players in one canoe, with nothing left to read.
+fn board(canoe: Str, players: [Str]) {
+  for player in players { _ = send(player, "join {canoe} {player}") }
+  for player in players { _ = receive(player) }
+}
+
+test "talk stays within a canoe" with scenarios {
+  with_server(() => {
+    expect receive("ann").starts_with("~~~ Reading the Swells ~~~\n")
+    board("tern", ["ann", "bo"])
+    board("shark", ["cy"])
+    expect send("ann", "say Ready?\r") == "ann says: Ready?\n"
+    expect receive("bo") == "ann says: Ready?\n"
+    expect receive("cy") == ""
+  })
+}
+
+test "a mistake is explained, and the connection stays open" with scenarios {
+  with_server(() => {
+    _ = receive("ann")
+    expect send("ann", "dance") == "! That isn't a command. Try: help\n"
+    expect send("ann", "say hi") == "! Board a canoe first: join CANOE NAME\n"
+    expect send("ann", "x".repeat(5000)) == "! That line is too long.\n"
+    expect send("ann", "  ") == ""
+    board("tern", ["ann"])
+    expect send("ann", "join shark ann").starts_with("! You're already aboard.")
+  })
+}
+
+test "leaving, quitting or hanging up frees a name" with scenarios {
+  way = each("leave", "quit", "hang up")
+  with_server(() => {
+    board("tern", ["ann", "bo"])
+    expect send("other", "join tern bo").ends_with("! Someone aboard has that name.\n")
+    if way == "hang up" { close("bo") } else { _ = send("bo", way) }
+    expect receive("ann") == "bo leaves the canoe.\n"
+    expect send("other", "join tern bo").starts_with("bo comes aboard. Crew: ann, bo.\n")
+  })
+}
+
+test "of six who join at once, four get a seat" with scenarios {
+  with_server(() => {
+    replies = simulate(only: [], () => tasks.map_index(6, i => send("p{i}", "join tern p{i}")))
+    expect replies.count(reply => reply.contains("comes aboard")) == 4
+    expect replies.count(reply => reply.ends_with("! That canoe is full.\n")) == 2
+  })
+}
+
+test "a player who stops reading is dropped, and delays nobody" with scenarios {
+  with_server(() => {
+    board("tern", ["ann", "bo"])
+    speech = "say {"a".repeat(500)}\n".repeat(40)
+    for _ in 0..10 { expect send("ann", speech).count("ann says") == 40 }
+    wait(2m)
+    expect receive("ann") == "bo leaves the canoe.\n"
+  })
+}
+
+test "a shutdown doesn't wait for an idle player" with scenarios {
+  with_server(() => {
+    board("tern", ["ann"])
+    since = checkpoint()
+    send_sigterm()
+    expect since.exit_codes() == [0]
+    elapsed_ms = checkpoint().at - since.at
+    expect elapsed_ms < 1000
+  })
+}

@@ -1,0 +1,11 @@
+// Why a line was refused, and what its player is told.
+
+pub table Refusal | message: Str {
+  unknown_command | "That isn't a command. Try: help"
+  unprintable     | "That line has characters that can't be shown."
+  bad_name        | "Type: join CANOE NAME, each of 1 to 20 letters or digits."
+  not_aboard      | "Board a canoe first: join CANOE NAME"
+  already_aboard  | "You're already aboard. To change canoes, first: leave"
+  name_taken      | "Someone aboard has that name."
+  canoe_full      | "That canoe is full."
+}

@@ -1,0 +1,33 @@
+// Plays the built server over real sockets. PROGRAM is its path, and PORT is a free port.
+import exec
+import net
+import settings
+import unix
+
+fn main() {
+  program = Env.get("PROGRAM") else panic("PROGRAM isn't set")
+  port = settings.port("PORT") else panic("PORT isn't set")
+  command = exec.any_program(program, ["--listen", "127.0.0.1:{port}"])
+  :started(server) = exec.start(command, exec.Start { output: :pipe, error: :inherit })
+    else panic("the server didn't start")
+  if Exec.stream(server, :output)?.next() is none { panic("the server didn't start") }
+
+  client = net.connect("127.0.0.1", port)
+  client.add("join tern ann\n".bytes)
+  _ = read_until(client, "ann comes aboard")
+
+  // On Windows, :term is a kill.
+  stopped = exec.stop(server, :term, 10s)
+  if stopped is not :exited(0) and Process.system() is not :windows {
+    panic("the server didn't stop cleanly")
+  }
+}
+
+fn read_until(client: net.Conn, wanted: Str) -> Text {
+  var text = ""
+  while not text.contains(wanted) {
+    text.add((client.next() else panic("the server closed a connection")).utf8_lossy())
+  }
+
+  text
+}
