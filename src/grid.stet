@@ -1,0 +1,33 @@
+// The squares of the chart.
+
+pub const width = 26
+pub const height = 18
+
+pub type Column = Int where 0 <= it < width
+pub type Row = Int where 0 <= it < height
+pub data Square { column: Column, row: Row }
+
+pub const squares: List<Square> =
+  List.filled_by(width * height, at => Square { column: at % width, row: at / width })
+
+// A diagonal step counts as one, as it does when sailing.
+pub fn Square.distance(self, other: Square) -> Int {
+  max((@column - other.column).abs(), (@row - other.row).abs())
+}
+
+// A reef rings the chart, and whatever meets it slides along it.
+pub fn Square.moved(self, east: Int, south: Int) -> Square {
+  Square { column: (@column + east).clamp(0, width - 1), row: (@row + south).clamp(0, height - 1) }
+}
+
+pub fn column_letter(column: Column) -> Char { Char('A' + u8(column)) }
+
+pub fn Square.label(self) -> Text { "{column_letter(@column)}{@row + 1}" }
+
+pub fn Square.from_label(label: Str) -> Square? {
+  letter = (try label.get(0)).lower_ascii()
+  column = try Column.of(Int(letter) - Int('a'))
+  number = try label.bytes[1..].parse_digits(10)
+  if number < 1 { return none }
+  Square { column, row: try Row.of(number - 1) }
+}
