@@ -1,4 +1,5 @@
 // The squares of the chart.
+import ./compass { Point }
 
 pub const width = 26
 pub const height = 18
@@ -13,6 +14,28 @@ pub const squares: List<Square> =
 // A diagonal step counts as one, as it does when sailing.
 pub fn Square.distance(self, other: Square) -> Int {
   max((@column - other.column).abs(), (@row - other.row).abs())
+}
+
+// The compass point that leads most directly to another square.
+pub fn Square.bearing_to(self, other: Square) -> Point {
+  require self != other
+  claim @moved(result.east, result.south).distance(other) < @distance(other)
+
+  east = other.column - @column
+  south = other.row - @row
+  if east.abs() > 2 * south.abs() {
+    return if east > 0 { :e } else { :w }
+  }
+
+  if south.abs() > 2 * east.abs() {
+    return if south > 0 { :s } else { :n }
+  }
+
+  if south > 0 {
+    return if east > 0 { :se } else { :sw }
+  }
+
+  if east > 0 { :ne } else { :nw }
 }
 
 // A reef rings the chart, and whatever meets it slides along it.

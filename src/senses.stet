@@ -1,0 +1,99 @@
+// What can be sensed from a square, on a heading. Nothing else affects an observation.
+import ./compass { Point, Side }
+import ./grid { Row, Square }
+import ./ocean { Ocean }
+
+pub const lee_length = 5
+pub const bird_range = 3
+const rows_per_star = 3
+
+pub table Sense | word: Str | title: Str {
+  long_swell    | "swell"   | "the long swell"
+  star          | "stars"   | "the stars"
+  birds         | "birds"   | "the birds"
+  cross_swell   | "cross"   | "the cross swell"
+}
+
+// From north to south.
+pub table Star | title: Str {
+  heron        | "Heron"
+  fishhook     | "Fishhook"
+  ember        | "Ember"
+  turtle       | "Turtle"
+  paddle       | "Paddle"
+  pearl        | "Pearl"
+}
+
+pub type Observation =
+  | open_swell(Side)
+  | bent_swell(Side)
+  | blocked_swell
+  | rising(Star, Side)
+  | birds_flying(Side)
+  | birds_nesting
+  | no_birds
+
+pub fn observe(sea: Ocean, sense: Sense, place: Square, heading: Point) -> Observation {
+  // A swell is missing exactly when an island stands in its way.
+  claim (result == :blocked_swell) == match sense {
+    :long_swell => is_sheltered(sea, place, sea.long_swell_from)
+    :cross_swell => is_sheltered(sea, place, sea.cross_swell_from)
+    :star | :birds => false
+  }
+
+  // Whoever trusts an open swell as a compass isn't misled.
+  claim if result is :open_swell(side) {
+    side.point(heading)
+      == if sense == :long_swell { sea.long_swell_from } else { sea.cross_swell_from }
+  }
+
+  // The bird watcher never misses land that's in range, and never sees birds without it.
+  claim if sense == :birds {
+    (result == :no_birds) == every island in sea.islands { island.distance(place) > 3 }
+  }
+
+  match sense {
+    :long_swell => feel_swell(sea.islands, sea.long_swell_from, place, heading)
+    :cross_swell => feel_swell(sea.islands, sea.cross_swell_from, place, heading)
+    :star => :rising(star_over(place.row), Point.e.side(heading))
+    :birds => watch_birds(sea.islands, place, heading)
+  }
+}
+
+// Whether five steps or fewer, straight into the swell, would reach an island.
+spec fn is_sheltered(sea: Ocean, place: Square, from: Point) -> Bool {
+  any island in sea.islands {
+    any steps in 1..6 {
+      island.column == place.column + steps * from.east
+        and island.row == place.row + steps * from.south
+    }
+  }
+}
+
+fn feel_swell(islands: [Square], from: Point, place: Square, heading: Point) -> Observation {
+  if islands.any(island => is_upswell(island, place, from, lane: 0)) { return :blocked_swell }
+
+  // A swell wraps inward behind an island, so beside the lee it comes from farther out.
+  land_on_left = islands.any(island => is_upswell(island, place, from, lane: -1))
+  land_on_right = islands.any(island => is_upswell(island, place, from, lane: 1))
+  if land_on_left == land_on_right { return :open_swell(from.side(heading)) }
+  :bent_swell(from.turned(if land_on_left { :right } else { :left }).side(heading))
+}
+
+// Facing into the swell, lane 0 is straight ahead, and lane 1 is the next line to the right.
+fn is_upswell(island: Square, place: Square, from: Point, lane: Int) -> Bool {
+  east = island.column - place.column
+  south = island.row - place.row
+  island.distance(place) <= lee_length
+    and east * from.east + south * from.south > 0
+    and south * from.east - east * from.south == lane
+}
+
+pub fn star_over(row: Row) -> Star { Star.all[row / rows_per_star] }
+
+fn watch_birds(islands: [Square], place: Square, heading: Point) -> Observation {
+  nearest = islands.min_by(island => island.distance(place)) else return :no_birds
+  if nearest.distance(place) > bird_range { return :no_birds }
+  if nearest == place { return :birds_nesting }
+  :birds_flying(place.bearing_to(nearest).side(heading))
+}
