@@ -1,0 +1,84 @@
+// Works out where a canoe could be, from the chart and the crew's log. It's never given the true
+// place, or an observation that wasn't shared.
+import ./compass { Point, Turn }
+import ./grid { Square }
+import ./ocean { Ocean }
+import ./sailing { Canoe }
+import ./senses { Observation, Sense }
+
+// An observation that was shared.
+pub data Clue { teller: Text, sense: Sense, observation: Observation }
+
+// An entry in the log: the heading that was sailed, and the clues from where that led.
+pub data Watch { heading: Point, clues: List<Clue> = [] }
+
+// Whether some run of currents explains the whole log, and ends with this canoe.
+pub spec fn could_be(sea: Ocean, log: [Watch], canoe: Canoe) -> Bool {
+  last = log.last() else return canoe.place == sea.home
+  explains(sea, canoe.place, last.heading, last.clues) and any before: Canoe {
+    could_be(sea, log[..log.size - 1], before) and leads_to(before, last.heading, canoe)
+  }
+}
+
+pub spec fn leads_to(before: Canoe, heading: Point, after: Canoe) -> Bool {
+  after == before.sailed(heading, :left)
+    or after == before.sailed(heading, :straight)
+    or after == before.sailed(heading, :right)
+}
+
+pub spec fn explains(sea: Ocean, place: Square, heading: Point, clues: [Clue]) -> Bool {
+  every clue in clues {
+    senses.observe(sea, clue.sense, place, heading) == clue.observation
+  }
+}
+
+// The squares that a canoe could be in if it sailed on `heading` after the watches in `log`.
+pub fn reachable(sea: Ocean, log: [Watch], heading: Point) -> List<Square> {
+  claim every square: Square {
+    result.has(square) == any before: Canoe {
+      any after: Canoe {
+        could_be(sea, log, before) and leads_to(before, heading, after) and after.place == square
+      }
+    }
+  }
+
+  Set.of(spread(possible_canoes(sea, log), heading).map(canoe => canoe.place)).keys()
+}
+
+// Keeps the squares where all of these clues could have been sensed.
+pub fn narrow(sea: Ocean, squares: [Square], heading: Point, clues: [Clue]) -> List<Square> {
+  claim every square: Square {
+    result.has(square) == (squares.has(square) and explains(sea, square, heading, clues))
+  }
+
+  squares.filter(square => fits(sea, square, heading, clues))
+}
+
+// This tracks currents as well as squares, since what a clue says about the current limits where
+// the next watch can end.
+fn possible_canoes(sea: Ocean, log: [Watch]) -> List<Canoe> {
+  claim every canoe: Canoe { result.has(canoe) == could_be(sea, log, canoe) }
+
+  last = log.last() else return Point.all.map(current => Canoe { place: sea.home, current })
+  spread(possible_canoes(sea, log[..log.size - 1]), last.heading)
+    .filter(canoe => fits(sea, canoe.place, last.heading, last.clues))
+}
+
+fn spread(canoes: [Canoe], heading: Point) -> List<Canoe> {
+  claim every after: Canoe {
+    result.has(after) == any before in canoes { leads_to(before, heading, after) }
+  }
+
+  var next = Set<Canoe>()
+  for canoe in canoes {
+    next.add(canoe.sailed(heading, :left))
+    next.add(canoe.sailed(heading, :straight))
+    next.add(canoe.sailed(heading, :right))
+  }
+
+  next.keys()
+}
+
+fn fits(sea: Ocean, place: Square, heading: Point, clues: [Clue]) -> Bool {
+  clues.all(clue => senses.observe(sea, clue.sense, place, heading) == clue.observation)
+}
