@@ -8,4 +8,7 @@ pub table Refusal | message: Str {
   already_aboard  | "You're already aboard. To change canoes, first: leave"
   name_taken      | "Someone aboard has that name."
   canoe_full      | "That canoe is full."
+  not_at_sea      | "We're ashore. To begin a voyage: sail"
+  already_shared  | "The crew has already heard that in this watch."
+  no_shares_left  | "The crew has no shares left."
 }

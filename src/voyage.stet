@@ -1,0 +1,125 @@
+// One voyage: the canoe's true track, which is private to this module, and the crew's log.
+import random { Rng }
+import ./compass { Point, Turn }
+import ./ocean { Ocean }
+import ./reckoning { Clue, Watch, explains, leads_to }
+import ./sailing { Canoe }
+import ./senses { Observation, Sense }
+import ./refusal { Refusal }
+
+pub const max_watches = 12
+pub const max_shares = 10
+
+// A crew that knew the currents could arrive with at least this many watches left.
+const spare_watches = 2
+
+pub type Outcome = landfall | lost
+
+pub type Voyage {
+  pub readonly sea: Ocean,
+  pub readonly log: List<Watch>,
+  track: List<Canoe>,  // The canoe at home, and then after each watch in the log.
+  turns: List<Turn>,   // How the current turns in each watch, including those to come.
+}
+  claim 1 <= @log.size <= 12 and @track.size == @log.size + 1
+  claim @track[0].place == @sea.home
+
+  // The canoe follows the logged headings, and each logged clue was true where it was shared.
+  claim every i in 0..@log.size { leads_to(@track[i], @log[i].heading, @track[i + 1]) }
+  claim every i in 0..@log.size {
+    explains(@sea, @track[i + 1].place, @log[i].heading, @log[i].clues)
+  }
+
+  claim @log.sum(watch => watch.clues.size) <= 10
+
+// The first watch is sailed straight for the goal, so the crew begins out of sight of home.
+pub fn Voyage.new(take sea: Ocean, current: Point, take turns: List<Turn>) -> Voyage {
+  require turns.size == max_watches, sea.home != sea.goal
+  claim result.log.size == 1 and result.log[0].clues.is_empty()
+
+  heading = sea.home.bearing_to(sea.goal)
+  start = Canoe { place: sea.home, current }
+  first = start.sailed(heading, turns[0])
+  Voyage { sea, log: [Watch { heading }], track: [start, first], turns }
+}
+
+pub fn invent(seed: u64) -> Voyage {
+  var rng = random.new(seed)
+  loop {
+    sea = ocean.invent(edit rng)
+    current = Point.all[rng.below(8)]
+    voyage = Voyage(sea, current, invent_turns(edit rng))
+    if voyage.is_fair() { return voyage }
+  }
+}
+
+fn invent_turns(edit rng: Rng) -> List<Turn> {
+  List.filled_by(max_watches, _ => match rng.below(5) {
+    0 => Turn.left
+    1 => Turn.right
+    else => Turn.straight
+  })
+}
+
+fn Voyage.is_fair(self) -> Bool {
+  var canoes = Set.of([@canoe()])
+  for turn in @turns[@log.size..max_watches - spare_watches] {
+    var next = Set<Canoe>()
+    for canoe in canoes {
+      next.extend(Point.all.map(heading => canoe.sailed(heading, turn)))
+    }
+
+    if next.any(canoe => canoe.has_reached(@sea.goal)) { return true }
+    canoes = next
+  }
+
+  false
+}
+
+fn Voyage.canoe(self) -> Canoe { @track[@log.size] }
+
+pub fn Voyage.watch(self) -> read Watch { @log[@log.size - 1] }
+
+pub fn Voyage.shares_left(self) -> Int { max_shares - @log.sum(watch => watch.clues.size) }
+
+// This is none while the canoe is at sea.
+pub fn Voyage.outcome(self) -> Outcome? {
+  if @canoe().has_reached(@sea.goal) { return :landfall }
+  if @log.size == max_watches { :lost } else { none }
+}
+
+pub fn Voyage.observe(self, sense: Sense) -> Observation {
+  claim result == senses.observe(@sea, sense, @track[@track.size - 1].place, @watch().heading)
+
+  senses.observe(@sea, sense, @canoe().place, @watch().heading)
+}
+
+// This is the only way into the log for an observation.
+pub fn Voyage.share(edit self, teller: Str, sense: Sense) -> Clue fails Refusal {
+  claim succeeds
+    == ((old self).outcome() is none
+      and (old @log).sum(watch => watch.clues.size) < 10
+      and (old self).watch().clues.all(clue => clue.sense != sense))
+  claim if fails { self == old self }
+  claim if succeeds {
+    result.sense == sense and @watch().clues == (old self).watch().clues + [result]
+  }
+
+  claim @track == old @track and @log[..@log.size - 1] == (old @log)[..@log.size - 1]
+
+  if @outcome() is not none { fail Refusal.not_at_sea }
+  if @watch().clues.any(clue => clue.sense == sense) { fail Refusal.already_shared }
+  if @shares_left() == 0 { fail Refusal.no_shares_left }
+
+  clue = Clue { teller, sense, observation: @observe(sense) }
+  @log[@log.size - 1].clues.push(clue)
+  clue
+}
+
+pub fn Voyage.sail(edit self, heading: Point) {
+  require @outcome() is none
+  claim @log == old @log + [Watch { heading }]
+
+  @track.push(@canoe().sailed(heading, @turns[@log.size]))
+  @log.push(Watch { heading })
+}
