@@ -20,6 +20,24 @@ pub spec fn could_be(sea: Ocean, log: [Watch], canoe: Canoe) -> Bool {
   }
 }
 
+spec fn could_reach(sea: Ocean, log: [Watch], heading: Point, square: Square) -> Bool {
+  any before: Canoe {
+    any after: Canoe {
+      could_be(sea, log, before) and leads_to(before, heading, after) and after.place == square
+    }
+  }
+}
+
+pub spec fn is_possible(
+  sea: Ocean,
+  earlier: [Watch],
+  heading: Point,
+  clues: [Clue],
+  square: Square,
+) -> Bool {
+  could_reach(sea, earlier, heading, square) and explains(sea, square, heading, clues)
+}
+
 pub spec fn leads_to(before: Canoe, heading: Point, after: Canoe) -> Bool {
   after == before.sailed(heading, :left)
     or after == before.sailed(heading, :straight)
@@ -32,21 +50,29 @@ pub spec fn explains(sea: Ocean, place: Square, heading: Point, clues: [Clue]) -
   }
 }
 
-// The squares that a canoe could be in if it sailed on `heading` after the watches in `log`.
-pub fn reachable(sea: Ocean, log: [Watch], heading: Point) -> List<Square> {
-  claim every square: Square {
-    result.has(square) == any before: Canoe {
-      any after: Canoe {
-        could_be(sea, log, before) and leads_to(before, heading, after) and after.place == square
-      }
+// How one watch's clues narrowed the position. Item `n` of the result has the squares that were
+// possible once `n` of them had been shared.
+pub fn narrowing(sea: Ocean, earlier: [Watch], watch: Watch) -> List<List<Square>> {
+  claim result.size == watch.clues.size + 1
+  claim every n in 0..result.size {
+    every square: Square {
+      result[n].has(square) == is_possible(sea, earlier, watch.heading, watch.clues[..n], square)
     }
   }
+
+  squares = reachable(sea, earlier, watch.heading)
+  List.filled_by(watch.clues.size + 1, n => narrow(sea, squares, watch.heading, watch.clues[..n]))
+}
+
+// The squares that a canoe could be in if it sailed on `heading` after the watches in `log`.
+fn reachable(sea: Ocean, log: [Watch], heading: Point) -> List<Square> {
+  claim every square: Square { result.has(square) == could_reach(sea, log, heading, square) }
 
   Set.of(spread(possible_canoes(sea, log), heading).map(canoe => canoe.place)).keys()
 }
 
 // Keeps the squares where all of these clues could have been sensed.
-pub fn narrow(sea: Ocean, squares: [Square], heading: Point, clues: [Clue]) -> List<Square> {
+fn narrow(sea: Ocean, squares: [Square], heading: Point, clues: [Clue]) -> List<Square> {
   claim every square: Square {
     result.has(square) == (squares.has(square) and explains(sea, square, heading, clues))
   }

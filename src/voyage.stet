@@ -2,10 +2,11 @@
 import random { Rng }
 import ./compass { Point, Turn }
 import ./ocean { Ocean }
-import ./reckoning { Clue, Watch, explains, leads_to }
+import ./reckoning { Clue, Watch, could_be, explains, is_possible, leads_to }
 import ./sailing { Canoe }
 import ./senses { Observation, Sense }
 import ./refusal { Refusal }
+import ./grid { Square }
 
 pub const max_watches = 12
 pub const max_shares = 10
@@ -122,4 +123,52 @@ pub fn Voyage.sail(edit self, heading: Point) {
 
   @track.push(@canoe().sailed(heading, @turns[@log.size]))
   @log.push(Watch { heading })
+}
+
+// One watch, looked back on. `possible[n]` has the squares that its first `n` clues left.
+pub data Stage { watch: Watch, canoe: Canoe, possible: List<List<Square>> }
+
+// This is the only way out of this module for the true track.
+pub fn Voyage.review(self) -> List<Stage>? {
+  claim (result is none) == (@outcome() is none)
+  claim if result is some(stages) {
+    stages.size == @log.size and every i in 0..stages.size { @is_honest(stages[i], i) }
+  }
+
+  if @outcome() is none { return none }
+  List.filled_by(@log.size, i => @stage(i))
+}
+
+// A stage shows the true canoe, never rules its square out, and keeps exactly the squares that
+// the clues shared so far allow.
+spec fn Voyage.is_honest(self, stage: Stage, i: Int) -> Bool {
+  0 <= i < @log.size
+    and stage.watch == @log[i]
+    and stage.canoe == @track[i + 1]
+    and stage.possible.size == stage.watch.clues.size + 1
+    and every n in 0..stage.possible.size {
+      stage.possible[n].has(stage.canoe.place) and every square: Square {
+        stage.possible[n].has(square)
+          == is_possible(@sea, @log[..i], @log[i].heading, @log[i].clues[..n], square)
+      }
+    }
+}
+
+fn Voyage.stage(self, i: Size) -> Stage {
+  require i < @log.size
+  claim @is_honest(result, i)
+
+  proof track_is_possible(self, i)
+  Stage {
+    watch: @log[i],
+    canoe: @track[i + 1],
+    possible: reckoning.narrowing(@sea, @log[..i], @log[i]),
+  }
+}
+
+proof fn track_is_possible(voyage: Voyage, watches: Int) {
+  require 0 <= watches <= voyage.log.size
+  claim could_be(voyage.sea, voyage.log[..watches], voyage.track[watches])
+
+  if watches > 0 { track_is_possible(voyage, watches - 1) }
 }

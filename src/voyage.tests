@@ -54,3 +54,56 @@ test "every voyage begins at sea, and some course wins it" (seed: u64) {
     voyages = by_place.values()
   }
 }
+
+data Plan { shared: List<Sense>, heading: Point }
+
+// Follows the plans, and then sails north in silence until the voyage ends.
+fn played(take voyage: Voyage, plans: [Plan]) -> Voyage {
+  for plan in plans {
+    if voyage.outcome() is not none { break }
+    expect voyage.review() is none
+    for sense in plan.shared {
+      _ = voyage.share("ann", sense) catch _ { continue }
+    }
+
+    voyage.sail(plan.heading)
+  }
+
+  while voyage.outcome() is none { voyage.sail(:n) }
+  voyage
+}
+
+// A slow model, which sails a separate voyage for each of the 648 ways that the current could run
+// in four watches, and drops those whose crews would have sensed something else.
+test "the review keeps the places of all voyages with the same log" (seed: u64, plans: [Plan; 4]) {
+  voyage = played(invent(seed), plans)
+  stages = voyage.review() else panic("the voyage has ended")
+  var rivals = List.filled_by(8 * 81, n => {
+    turns = List.filled_by(12, watch => Turn.all[n / 8 / 3.pow(watch) % 3])
+    Voyage(voyage.sea, Point.all[n % 8], turns)
+  })
+
+  for i, stage in stages[..4] {
+    if i > 0 {
+      for edit rival in rivals { rival.sail(stage.watch.heading) }
+    }
+
+    expect_same_places(stage.possible[0], rivals)
+    for n, clue in stage.watch.clues {
+      rivals.retain(rival => rival.observe(clue.sense) == clue.observation)
+      expect_same_places(stage.possible[n + 1], rivals)
+    }
+  }
+}
+
+fn expect_same_places(squares: [Square], rivals: [Voyage]) {
+  places = Set.of(rivals.map(rival => rival.canoe().place))
+  expect Set.of(squares) == places and squares.size == places.size
+}
+
+test "crews that share nothing get the same positions, wherever they really were" {
+  first = played(steady_voyage(:e), []).review() else panic("the voyage has ended")
+  second = played(steady_voyage(:sw), []).review() else panic("the voyage has ended")
+  expect first.map(stage => stage.canoe) != second.map(stage => stage.canoe)
+  expect first.map(stage => stage.possible) == second.map(stage => stage.possible)
+}
