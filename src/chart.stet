@@ -1,0 +1,69 @@
+// Draws the ocean in plain ASCII.
+import ./compass { Point }
+import ./grid { Square }
+import ./ocean { Ocean }
+import ./senses { Sense }
+
+// Each square is two characters wide, so that a mark on an island can stand just to its left.
+pub fn draw(sea: Ocean, mark: fn(Square) -> Char?) -> Text {
+  var text = "   "
+  for column in 0..grid.width { text.add(" {grid.column_letter(column)}") }
+  text.add("  rising star")
+  for row in 0..grid.height {
+    text.add("\n{"{row + 1}".pad_start(2)} ")
+    for column in 0..grid.width {
+      square = Square { column, row }
+      text.add(match (mark(square), island_symbol(sea, square)) {
+        (some(first), some(second)) => "{first}{second}"
+        (some(only), none) | (none, some(only)) => " {only}"
+        (none, none) => " ."
+      })
+    }
+
+    text.add("  {senses.star_over(row).title}")
+  }
+
+  text
+}
+
+fn island_symbol(sea: Ocean, square: Square) -> Char? {
+  if square == sea.home { return 'H' }
+  if square == sea.goal { return 'G' }
+  if sea.islands.has(square) { '#' } else { none }
+}
+
+pub fn islands(sea: Ocean) -> Text {
+  """
+    {draw(sea, _ => none)}
+    H home ({sea.home.label()})   G {sea.goal_name} ({sea.goal.label()})   # other islands   North is up.
+    The long swell comes from {sea.long_swell_from.label()}, and the cross swell from {sea.cross_swell_from.label()}.
+    """
+}
+
+// Shows what one sense would find in each square.
+pub fn signs(sea: Ocean, sense: Sense) -> Text {
+  legend = match sense {
+    :long_swell => swell_legend(sense, sea.long_swell_from)
+    :cross_swell => swell_legend(sense, sea.cross_swell_from)
+    :birds => "v birds, flying toward the nearest island"
+    :star => "Each star is seen from the three rows that bear its name."
+  }
+
+  "{draw(sea, square => sign_symbol(sea, sense, square))}\n{legend}"
+}
+
+fn swell_legend(sense: Sense, from: Point) -> Text {
+  bends = "< bent, from {from.turned(:left).label()}   > bent, from {from.turned(:right).label()}"
+  ". {sense.title}, from {from.label()}   = blocked   {bends}"
+}
+
+fn sign_symbol(sea: Ocean, sense: Sense, square: Square) -> Char? {
+  // Heading into a swell puts its two bends on the two bows.
+  heading = if sense == :cross_swell { sea.cross_swell_from } else { sea.long_swell_from }
+  match senses.observe(sea, sense, square, heading) {
+    :blocked_swell => '='
+    :bent_swell(side) => if side == :port_bow { '<' } else { '>' }
+    :birds_flying(_) => 'v'
+    :open_swell(_) | :rising(_, _) | :birds_nesting | :no_birds => none
+  }
+}
