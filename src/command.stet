@@ -1,5 +1,7 @@
 // Reads the lines that players type.
+import ./compass { Point }
 import ./refusal { Refusal }
+import ./senses { Sense }
 
 // The name of a player or a canoe. Others see it, so it mustn't be able to pass for a message.
 pub type Name = Text where 1 <= it.size <= 20, it.bytes.all(byte => byte is 'a'..='z' | '0'..='9')
@@ -7,7 +9,7 @@ pub type Name = Text where 1 <= it.size <= 20, it.bytes.all(byte => byte is 'a'.
 pub type Command = help | quit | join(canoe: Name, name: Name) | leave | aboard(Action)
 
 // What a member of a crew can do.
-pub type Action = say(Text)
+pub type Action = say(Text) | sail | steer(Point) | look | chart(Sense?) | log
 
 pub fn parse(line: [u8]) -> Command fails Refusal {
   text = (line.utf8() else fail Refusal.unprintable).replace("\t", " ")
@@ -21,8 +23,19 @@ pub fn parse(line: [u8]) -> Command fails Refusal {
     ["join", ..] => fail Refusal.bad_name
     ["leave"] => :leave
     ["say", _, ..] => :aboard(:say(text.trim()["say".size..].trim()))
+    ["sail"] => :aboard(:sail)
+    ["steer", point] => :aboard(:steer(Point.from_name(point) else fail Refusal.bad_heading))
+    ["steer", ..] => fail Refusal.bad_heading
+    ["look"] => :aboard(:look)
+    ["chart"] => :aboard(:chart(none))
+    ["chart", sense] => :aboard(:chart(parse_sense(sense)))
+    ["log"] => :aboard(:log)
     else => fail Refusal.unknown_command
   }
 }
 
 fn parse_name(word: Str) -> Name fails Refusal { Name.of(word) else fail Refusal.bad_name }
+
+fn parse_sense(word: Str) -> Sense fails Refusal {
+  Sense.all.first_where(sense => sense.word == word) else fail Refusal.bad_sense
+}

@@ -5,10 +5,14 @@ expect parse("join tern ann:") fails :bad_name
 expect parse("join tern {"a".repeat(21)}") fails :bad_name
 expect parse("say hi\rbo leaves.") fails :unprintable
 expect parse([0xff]) fails :unprintable
+expect parse("steer NW") == :aboard(:steer(:nw))
+expect parse("steer up") fails :bad_heading
+expect parse("chart cross") == :aboard(:chart(:cross_swell))
+expect parse("chart clouds") fails :bad_sense
 expect parse("dance") fails :unknown_command
 
 test "any line is read or refused" (start: Start, rest: List<u8>) {
   _ = parse(concat([start.name, " ", rest])) catch _ { return }
 }
 
-type Start = join | say
+type Start = join | say | steer | chart

@@ -1,43 +1,178 @@
-// The players aboard one canoe. Each change returns what they should be told.
+// The players aboard one canoe, and their turns. Each change returns what they should be told.
+import ./chart
 import ./command { Action, Name }
+import ./compass { Point }
 import ./refusal { Refusal }
-
-const max_members = 4
+import ./senses { Sense }
+import ./voyage as voyages { Voyage }
+import ./words
 
 pub type PlayerId = distinct Int
 pub data Message { to: PlayerId, text: Text }
 
-data Member { id: PlayerId, name: Name }
+// Someone who boards at sea has no post until the next watch, so leaving and coming back never
+// shows them a second observation.
+data Member { id: PlayerId, name: Name, post: Sense? = none, vote: Point? = none }
 
-pub type Crew { members: List<Member> = [] }
+// `voyage` is the one under way, or else the last one.
+pub type Crew { members: List<Member> = [], voyage: Voyage? = none }
 
 pub fn Crew.new() -> Crew { Crew {} }
 
 pub fn Crew.is_empty(self) -> Bool { @members.is_empty() }
 
 pub fn Crew.join(edit self, id: PlayerId, name: Name) -> List<Message> fails Refusal {
-  if @members.size >= max_members { fail Refusal.canoe_full }
+  if @members.size >= Sense.all.size { fail Refusal.canoe_full }
   if @members.any(member => member.name == name) { fail Refusal.name_taken }
-  @members.push(Member { id, name })
-  @to_all("{name} comes aboard. Crew: {@members.map(member => member.name[..]).join(", ")}.")
+  newcomer = Member { id, name }
+  @members.push(newcomer)
+
+  greeting = if @is_at_sea() {
+    voyage = @at_sea()
+    "{chart.islands(voyage.sea)}\n{words.log(voyage.log)}\n\n{briefing(voyage, newcomer)}"
+  } else {
+    "When everyone is here, type: sail"
+  }
+
+  @to_all("{name} comes aboard. Crew: {names(@members)}.") + to_one(id, greeting)
 }
 
 pub fn Crew.leave(edit self, id: PlayerId) -> List<Message> {
   member = @members.remove(@seat_of(id))
-  @to_all("{member.name} leaves the canoe.")
+  @to_all("{member.name} leaves the canoe.") + @sail_if_agreed()
 }
 
-pub fn Crew.act(self, id: PlayerId, action: Action) -> List<Message> {
+// If the action begins a voyage, `seed` decides which.
+pub fn Crew.act(edit self, id: PlayerId, action: Action, seed: u64) -> List<Message> fails Refusal {
   member = @members[@seat_of(id)]
   match action {
-    :say(text) => @to_all("{member.name} says: {text}")
+    :say(text) => @say(member, text)
+    :sail => @set_out(seed)
+    :steer(heading) => @vote(member, heading)
+    :look => to_one(id, "{briefing(@at_sea(), member)}\n{@roll_call()}")
+    :chart(none) => to_one(id, chart.islands(@latest().sea))
+    :chart(some(sense)) => to_one(id, chart.signs(@latest().sea, sense))
+    :log => to_one(id, words.log(@latest().log))
   }
+}
+
+fn Crew.say(self, member: Member, text: Str) -> List<Message> fails Refusal {
+  if @is_at_sea() { fail Refusal.no_talk_at_sea }
+  @to_all("{member.name} says: {text}")
+}
+
+fn Crew.set_out(edit self, seed: u64) -> List<Message> fails Refusal {
+  if @is_at_sea() { fail Refusal.already_at_sea }
+
+  // Posts go by seat, so moving everyone along gives them a new sense for each voyage.
+  if @voyage is not none { @members.push(@members.remove(0)) }
+  for edit member in @members { member.post = none }
+
+  voyage = voyages.invent(seed)
+  opening =
+    "\n{chart.islands(voyage.sea)}\nWe set out for {voyage.sea.goal_name}, and home sinks astern."
+  @voyage = voyage
+  @to_all(opening) + @begin_watch()
+}
+
+fn Crew.begin_watch(edit self) -> List<Message> {
+  var messages = List<Message>()
+  if @members.any(member => member.post is none) {
+    @fill_posts()
+    messages += @to_all(@roll_call())
+  }
+
+  voyage = @voyage else panic("a watch is part of a voyage")
+  messages + @members.map(member => Message { to: member.id, text: "\n{briefing(voyage, member)}" })
+}
+
+fn Crew.fill_posts(edit self) {
+  for sense in Sense.all {
+    if @keeper_of(sense) is not none { continue }
+    edit member = @members.first_where(each => each.post is none) else return
+    member.post = sense
+  }
+}
+
+fn Crew.vote(edit self, member: Member, heading: Point) -> List<Message> fails Refusal {
+  if not @is_at_sea() { fail Refusal.not_at_sea }
+  @members[@seat_of(member.id)].vote = heading
+  @to_all("{member.name} would steer {heading.label()}.") + @sail_if_agreed()
+}
+
+fn Crew.sail_if_agreed(edit self) -> List<Message> {
+  undecided = @members.filter(member => member.vote is none)
+  match favorites(@members.filter_map(member => member.vote)) {
+    [] => []
+    _ if not undecided.is_empty() => @to_all("Waiting for {names(undecided)}.")
+    [heading] => @end_watch(heading)
+    else => @to_all("The vote is tied. Someone has to give way.")
+  }
+}
+
+// The headings that have the most votes.
+fn favorites(votes: [Point]) -> List<Point> {
+  Point.all.filter(heading => {
+    support = votes.count(vote => vote == heading)
+    support > 0 and Point.all.all(rival => votes.count(vote => vote == rival) <= support)
+  })
+}
+
+fn Crew.end_watch(edit self, heading: Point) -> List<Message> {
+  for edit member in @members { member.vote = none }
+  edit voyage = @voyage else panic("votes are only cast at sea")
+  voyage.sail(heading)
+  match voyage.outcome() {
+    none => @begin_watch()
+    some(:landfall) => @to_all("\nLANDFALL!")
+    some(:lost) => @to_all("\nLOST AT SEA.")
+  }
+}
+
+// What one member is told of the watch. It has their own observation, so it goes to them alone.
+fn briefing(voyage: Voyage, member: Member) -> Text {
+  heading = voyage.watch().heading
+  water = (voyages.max_watches - voyage.log.size).with_noun("more watch", "more watches")
+  shares = voyage.shares_left().with_noun("share", "shares")
+  sensed = match member.post {
+    some(sense) => "You alone notice: {words.observation(sense, voyage.observe(sense), heading)}."
+    none => "You can vote now, and you'll have a post in the next watch."
+  }
+
+  "--- Watch {voyage.log.size}: we sailed {heading.label()}. Water for {water}, {shares} left. ---\n{sensed}"
+}
+
+fn Crew.roll_call(self) -> Text {
+  var lines = @members.map(member => {
+    post = if member.post is some(sense) { "reads {sense.title}" } else { "has just boarded" }
+    vote = if member.vote is some(heading) { ", and would steer {heading.label()}" } else { "" }
+    "  {member.name} {post}{vote}."
+  })
+
+  lines.join("\n")
+}
+
+fn Crew.is_at_sea(self) -> Bool { @voyage is some(voyage) and voyage.outcome() is none }
+
+fn Crew.at_sea(self) -> read Voyage fails Refusal {
+  if not @is_at_sea() { fail Refusal.not_at_sea }
+  @latest()
+}
+
+fn Crew.latest(self) -> read Voyage fails Refusal { @voyage else fail Refusal.no_voyage }
+
+fn Crew.keeper_of(self, sense: Sense) -> read Member? {
+  @members.first_where(member => member.post == sense)
 }
 
 fn Crew.seat_of(self, id: PlayerId) -> Size {
   @members.find_where(member => member.id == id) else panic("the player is in this crew")
 }
 
+fn names(members: [Member]) -> Text { members.map(member => member.name[..]).join(", ") }
+
 fn Crew.to_all(self, text: Str) -> List<Message> {
   @members.map(member => Message { to: member.id, text })
 }
+
+fn to_one(id: PlayerId, text: Str) -> List<Message> { [Message { to: id, text }] }

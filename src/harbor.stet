@@ -20,6 +20,7 @@ pub type Harbor {
   players: Table<PlayerId, Player> = Table(),
   crews: Table<Text, Crew> = Table(),
   next_id: Int = 0,
+  fixed_seed: u64?,
 }
 
 fn Harbor.visit_tables(edit self, edit visitor: Visitor) {
@@ -27,7 +28,9 @@ fn Harbor.visit_tables(edit self, edit visitor: Visitor) {
   @crews.visit(edit visitor)
 }
 
-pub fn new() -> SharedState<Harbor> { shared_state.new(Harbor {}, Harbor.visit_tables) }
+pub fn new(fixed_seed: u64?) -> SharedState<Harbor> {
+  shared_state.new(Harbor { fixed_seed }, Harbor.visit_tables)
+}
 
 // This is woken whenever the player's outbox grows.
 pub fn output_for(id: PlayerId) -> tasks.Notify { output_added.derive(Int(id)) }
@@ -59,7 +62,8 @@ pub fn Harbor.leave(edit self, edit tx: Tx, id: PlayerId) fails Refusal {
 
 pub fn Harbor.act(edit self, edit tx: Tx, id: PlayerId, action: Action) fails Refusal {
   canoe = @players.at(id).canoe else fail Refusal.not_aboard
-  messages = @crews.at(canoe).act(id, action)
+  seed = @fixed_seed else Random.bytes(8).load_le64(0)
+  messages = @crews.at_to_edit(canoe).act(id, action, seed)
   @deliver(edit tx, messages)
 }
 

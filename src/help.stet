@@ -8,6 +8,11 @@ pub const welcome = """
 
 pub const commands = """
     join CANOE NAME  board a canoe, with up to three others
-    say WORDS        talk to the crew
+    say WORDS        talk to the crew, while ashore
+    sail             begin a voyage
+    steer NE         vote for a heading: N, NE, E, SE, S, SW, W or NW
+    look             see this watch again, with the votes so far
+    log              list the headings and the shared clues
+    chart [SIGN]     draw the ocean, or where to find: swell, stars, birds, cross
     leave, quit      leave the canoe, or the game
     """

@@ -9,12 +9,13 @@ import ./talk
 
 data Options is cli.Cli {
   listen: net.Address,  // where players connect
+  seed: u64?,           // makes every voyage the same one, for a demo or a test
 }
 
 // The exit code is 2 for a bad option, and 1 for any other failure.
 fn main() {
-  Options { listen: address } = cli.read<Options>("swells")
-  with Shared = harbor.new() {
+  Options { listen: address, seed } = cli.read<Options>("swells")
+  with Shared = harbor.new(seed) {
     has_listened = listener.serve(
       address.host,
       address.port,

@@ -2,7 +2,7 @@
 import server/scenarios { checkpoint, close, send_sigterm, wait, write_bytes }
 
 fn with_server(scenario: fn()) {
-  scenarios.run(main, settings: ["--listen", "127.0.0.1:8090"], scenario)
+  scenarios.run(main, settings: ["--listen", "127.0.0.1:8090", "--seed", "7"], scenario)
 }
 
 // Sends a line on the player's connection, and returns what arrives within a second.
@@ -13,6 +13,12 @@ fn receive(player: Str) -> Text { write_bytes(player, "", 1s).bytes().utf8_lossy
 // Puts the players in one canoe, with nothing left to read.
 fn board(canoe: Str, players: [Str]) {
   for player in players { _ = send(player, "join {canoe} {player}") }
+  for player in players { _ = receive(player) }
+}
+
+fn set_sail(players: [Str]) {
+  board("tern", players)
+  _ = send(players[0], "sail")
   for player in players { _ = receive(player) }
 }
 
@@ -76,5 +82,68 @@ test "a shutdown doesn't wait for an idle player" with scenarios {
     expect since.exit_codes() == [0]
     elapsed_ms = checkpoint().at - since.at
     expect elapsed_ms < 1000
+  })
+}
+
+test "each member is told only what they sense" with scenarios {
+  with_server(() => {
+    board("tern", ["ann", "bo", "cy", "di"])
+    openings = [send("ann", "sail"), receive("bo"), receive("cy"), receive("di")]
+    signs = ["long swell", "star rises", "birds", "cross swell"]
+    for seat, opening in openings {
+      watch = opening.cut_text("--- Watch 1").1 else panic("the first watch began")
+      expect signs.filter(sign => watch.contains(sign)) == [signs[seat]]
+    }
+
+    expect send("ann", "say I feel a lee").starts_with("! The wind takes your words.")
+    expect send("ann", "sail") == "! We're already at sea.\n"
+    expect not send("ann", "look\nlog\nchart\nchart birds").contains("! ")
+    expect receive("bo") == ""
+  })
+}
+
+test "the canoe waits for every vote, and takes the heading with the most" with scenarios {
+  with_server(() => {
+    set_sail(["ann", "bo", "cy"])
+    expect send("ann", "steer n") == "ann would steer N.\nWaiting for bo, cy.\n"
+    _ = send("bo", "steer s")
+    expect send("cy", "steer e").ends_with("The vote is tied. Someone has to give way.\n")
+    expect send("cy", "steer s").contains("--- Watch 2: we sailed S. Water for 10 more watches,")
+    expect send("cy", "steer s").ends_with("Waiting for ann, bo.\n")
+  })
+}
+
+test "a crew that sails and votes all at once moves on by one watch" with scenarios {
+  with_server(() => {
+    players = ["ann", "bo", "cy"]
+    board("tern", players)
+    replies = simulate(only: [], () => tasks.map(players, name => send(name, "sail\nsteer n")))
+    expect replies.count(reply => reply.contains("! We're already at sea.")) == 2
+    expect send("ann", "log").ends_with("Watch 2: sailed N\n")
+  })
+}
+
+test "the canoe sails when the last to vote hangs up" with scenarios {
+  with_server(() => {
+    set_sail(["ann", "bo"])
+    _ = send("ann", "steer n")
+    close("bo")
+    expect receive("ann").contains("--- Watch 2: we sailed N.")
+  })
+}
+
+test "someone who boards at sea takes a free post in the next watch" with scenarios {
+  with_server(() => {
+    set_sail(["ann", "bo"])
+    expect not send("ann", "leave\njoin tern ann\nlook\nsteer n").contains("You alone")
+    expect send("bo", "steer n").contains("  bo reads the stars.\n  ann reads the long swell.\n")
+    expect receive("ann").contains("You alone notice: the long swell")
+  })
+}
+
+test "an empty canoe's voyage is forgotten" with scenarios {
+  with_server(() => {
+    set_sail(["ann"])
+    expect send("ann", "leave\njoin tern ann\nchart").contains("! There's no chart")
   })
 }

@@ -11,4 +11,9 @@ pub table Refusal | message: Str {
   not_at_sea      | "We're ashore. To begin a voyage: sail"
   already_shared  | "The crew has already heard that in this watch."
   no_shares_left  | "The crew has no shares left."
+  already_at_sea  | "We're already at sea."
+  no_voyage       | "There's no chart or log until we set out: sail"
+  bad_heading     | "Type: steer N, NE, E, SE, S, SW, W or NW"
+  bad_sense       | "The signs are: swell, stars, birds, cross"
+  no_talk_at_sea  | "The wind takes your words. At sea you can only share, point and steer."
 }
