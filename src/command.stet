@@ -1,5 +1,6 @@
 // Reads the lines that players type.
 import ./compass { Point }
+import ./grid { Square }
 import ./refusal { Refusal }
 import ./senses { Sense }
 
@@ -9,7 +10,17 @@ pub type Name = Text where 1 <= it.size <= 20, it.bytes.all(byte => byte is 'a'.
 pub type Command = help | quit | join(canoe: Name, name: Name) | leave | aboard(Action)
 
 // What a member of a crew can do.
-pub type Action = say(Text) | sail | steer(Point) | look | chart(Sense?) | log
+pub type Action =
+  | say(Text)
+  | sail
+  | share
+  | ask(Sense)
+  | point(Square)
+  | steer(Point)
+  | look
+  | chart(Sense?)
+  | match_signs
+  | log
 
 pub fn parse(line: [u8]) -> Command fails Refusal {
   text = (line.utf8() else fail Refusal.unprintable).replace("\t", " ")
@@ -24,11 +35,17 @@ pub fn parse(line: [u8]) -> Command fails Refusal {
     ["leave"] => :leave
     ["say", _, ..] => :aboard(:say(text.trim()["say".size..].trim()))
     ["sail"] => :aboard(:sail)
+    ["share"] => :aboard(:share)
+    ["ask", sense] => :aboard(:ask(parse_sense(sense)))
+    ["ask", ..] => fail Refusal.bad_sense
+    ["point", label] => :aboard(:point(Square.from_label(label) else fail Refusal.bad_square))
+    ["point", ..] => fail Refusal.bad_square
     ["steer", point] => :aboard(:steer(Point.from_name(point) else fail Refusal.bad_heading))
     ["steer", ..] => fail Refusal.bad_heading
     ["look"] => :aboard(:look)
     ["chart"] => :aboard(:chart(none))
     ["chart", sense] => :aboard(:chart(parse_sense(sense)))
+    ["match"] => :aboard(:match_signs)
     ["log"] => :aboard(:log)
     else => fail Refusal.unknown_command
   }

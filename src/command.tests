@@ -9,10 +9,13 @@ expect parse("steer NW") == :aboard(:steer(:nw))
 expect parse("steer up") fails :bad_heading
 expect parse("chart cross") == :aboard(:chart(:cross_swell))
 expect parse("chart clouds") fails :bad_sense
+expect parse("ask stars") == :aboard(:ask(:star))
+expect parse("point K7") == :aboard(:point(Square { column: 10, row: 6 }))
+expect parse("point K70") fails :bad_square
 expect parse("dance") fails :unknown_command
 
 test "any line is read or refused" (start: Start, rest: List<u8>) {
   _ = parse(concat([start.name, " ", rest])) catch _ { return }
 }
 
-type Start = join | say | steer | chart
+type Start = join | say | steer | chart | ask | point

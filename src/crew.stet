@@ -2,6 +2,8 @@
 import ./chart
 import ./command { Action, Name }
 import ./compass { Point }
+import ./grid { Square }
+import ./reckoning { Clue }
 import ./refusal { Refusal }
 import ./senses { Sense }
 import ./voyage as voyages { Voyage }
@@ -16,6 +18,12 @@ data Member { id: PlayerId, name: Name, post: Sense? = none, vote: Point? = none
 
 // `voyage` is the one under way, or else the last one.
 pub type Crew { members: List<Member> = [], voyage: Voyage? = none }
+  // No two members have the same post.
+  claim every i in 0..@members.size {
+    every j in 0..i {
+      @members[i].post is none or @members[i].post != @members[j].post
+    }
+  }
 
 pub fn Crew.new() -> Crew { Crew {} }
 
@@ -44,14 +52,23 @@ pub fn Crew.leave(edit self, id: PlayerId) -> List<Message> {
 
 // If the action begins a voyage, `seed` decides which.
 pub fn Crew.act(edit self, id: PlayerId, action: Action, seed: u64) -> List<Message> fails Refusal {
+  // A player can't give away another player's observation.
+  claim before Voyage.share(_, _, sense) {
+    every other in old @members { other.post != sense or other.id == id }
+  }
+
   member = @members[@seat_of(id)]
   match action {
     :say(text) => @say(member, text)
     :sail => @set_out(seed)
+    :share => @share(member)
+    :ask(sense) => @ask_deckhand(sense)
+    :point(square) => @point(member, square)
     :steer(heading) => @vote(member, heading)
     :look => to_one(id, "{briefing(@at_sea(), member)}\n{@roll_call()}")
     :chart(none) => to_one(id, chart.islands(@latest().sea))
     :chart(some(sense)) => to_one(id, chart.signs(@latest().sea, sense))
+    :match_signs => to_one(id, match_signs(@at_sea(), member))
     :log => to_one(id, words.log(@latest().log))
   }
 }
@@ -92,6 +109,30 @@ fn Crew.fill_posts(edit self) {
     edit member = @members.first_where(each => each.post is none) else return
     member.post = sense
   }
+}
+
+fn Crew.share(edit self, member: Member) -> List<Message> fails Refusal {
+  if not @is_at_sea() { fail Refusal.not_at_sea }
+  @announce(member.name, member.post else fail Refusal.no_post)
+}
+
+// Deckhands keep the posts that no player has, and speak only when asked.
+fn Crew.ask_deckhand(edit self, sense: Sense) -> List<Message> fails Refusal {
+  if not @is_at_sea() { fail Refusal.not_at_sea }
+  if @keeper_of(sense) is not none { fail Refusal.not_a_deckhand }
+  @announce("a deckhand", sense)
+}
+
+fn Crew.announce(edit self, teller: Str, sense: Sense) -> List<Message> fails Refusal {
+  edit voyage = @voyage else panic("the crew is at sea")
+  clue = voyage.share(teller, sense)
+  shares = voyage.shares_left().with_noun("share", "shares")
+  @to_all("Shared by {words.clue(clue, voyage.watch().heading)}. {shares} left.")
+}
+
+fn Crew.point(self, member: Member, square: Square) -> List<Message> fails Refusal {
+  if not @is_at_sea() { fail Refusal.not_at_sea }
+  @to_all("{member.name} thinks we're near {square.label()}.")
 }
 
 fn Crew.vote(edit self, member: Member, heading: Point) -> List<Message> fails Refusal {
@@ -142,12 +183,35 @@ fn briefing(voyage: Voyage, member: Member) -> Text {
   "--- Watch {voyage.log.size}: we sailed {heading.label()}. Water for {water}, {shares} left. ---\n{sensed}"
 }
 
+// This only reads the chart for a member. Carrying the position between watches is their job.
+fn match_signs(voyage: Voyage, member: Member) -> Text fails Refusal {
+  watch = voyage.watch()
+  var known = copy watch.clues
+  if member.post is some(sense) {
+    known.push_unique(Clue { teller: member.name, sense, observation: voyage.observe(sense) })
+  }
+
+  if known.is_empty() { fail Refusal.nothing_to_match }
+  drawing = chart.draw(voyage.sea, square => {
+    if reckoning.fits(voyage.sea, square, watch.heading, known) { 'o' } else { none }
+  })
+
+  signs = known.map(clue => "\n  {words.clue(clue, watch.heading)}").join("")
+  "{drawing}\no marks every square, near or far, that fits:{signs}"
+}
+
 fn Crew.roll_call(self) -> Text {
   var lines = @members.map(member => {
     post = if member.post is some(sense) { "reads {sense.title}" } else { "has just boarded" }
     vote = if member.vote is some(heading) { ", and would steer {heading.label()}" } else { "" }
     "  {member.name} {post}{vote}."
   })
+
+  for sense in Sense.all {
+    if @keeper_of(sense) is none {
+      lines.push("  A deckhand reads {sense.title}: ask {sense.word}")
+    }
+  }
 
   lines.join("\n")
 }

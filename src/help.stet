@@ -10,6 +10,10 @@ pub const commands = """
     join CANOE NAME  board a canoe, with up to three others
     say WORDS        talk to the crew, while ashore
     sail             begin a voyage
+    share            tell the crew your observation (costs a share)
+    ask SIGN         have a deckhand tell theirs: swell, stars, birds, cross (costs a share)
+    match            mark the squares that fit what you've sensed and heard in this watch
+    point K7         tell the crew where you think the canoe is
     steer NE         vote for a heading: N, NE, E, SE, S, SW, W or NW
     look             see this watch again, with the votes so far
     log              list the headings and the shared clues

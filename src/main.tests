@@ -147,3 +147,34 @@ test "an empty canoe's voyage is forgotten" with scenarios {
     expect send("ann", "leave\njoin tern ann\nchart").contains("! There's no chart")
   })
 }
+
+test "a shared observation reaches the crew and the log" with scenarios {
+  with_server(() => {
+    set_sail(["ann", "bo"])
+    noticed = send("bo", "look").lines()[1].trim_prefix("You alone notice: ").trim_suffix(".")
+    expect send("ann", "ask stars").starts_with("! A player reads that sign")
+    expect not send("ann", "log\nmatch").contains("star rises")
+
+    expect send("bo", "share") == "Shared by bo: {noticed}. 9 shares left.\n"
+    expect receive("ann") == "Shared by bo: {noticed}. 9 shares left.\n"
+    expect send("ann", "log").ends_with("  bo: {noticed}\n")
+    expect send("ann", "match").contains("  bo: {noticed}\n  ann: the long swell")
+    expect send("ann", "point k7") == "ann thinks we're near K7.\n"
+    expect receive("bo") == "ann thinks we're near K7.\n"
+  })
+}
+
+test "only one of those who race for the last share gets it" with scenarios {
+  with_server(() => {
+    set_sail(["ann", "bo"])
+    for _ in 0..3 {
+      _ = send("ann", "share\nask birds\nask cross\nsteer n")
+      _ = send("bo", "steer n")
+    }
+
+    _ = receive("ann")
+    replies = simulate(only: [], () => tasks.map(["ann", "bo"], name => send(name, "share")))
+    expect replies.count(reply => reply.contains("! The crew has no shares left.")) == 1
+    expect send("ann", "log").count("\n  ") == 10
+  })
+}

@@ -1,5 +1,4 @@
-// Works out where a canoe could be, from the chart and the crew's log. It's never given the true
-// place, or an observation that wasn't shared.
+// Works out where a canoe could be, from nothing but the chart and the crew's log.
 import ./compass { Point, Turn }
 import ./grid { Square }
 import ./ocean { Ocean }
@@ -84,6 +83,7 @@ fn narrow(sea: Ocean, squares: [Square], heading: Point, clues: [Clue]) -> List<
 // the next watch can end.
 fn possible_canoes(sea: Ocean, log: [Watch]) -> List<Canoe> {
   claim every canoe: Canoe { result.has(canoe) == could_be(sea, log, canoe) }
+  claim terminates
 
   last = log.last() else return Point.all.map(current => Canoe { place: sea.home, current })
   spread(possible_canoes(sea, log[..log.size - 1]), last.heading)
@@ -105,6 +105,6 @@ fn spread(canoes: [Canoe], heading: Point) -> List<Canoe> {
   next.keys()
 }
 
-fn fits(sea: Ocean, place: Square, heading: Point, clues: [Clue]) -> Bool {
+pub fn fits(sea: Ocean, place: Square, heading: Point, clues: [Clue]) -> Bool {
   clues.all(clue => senses.observe(sea, clue.sense, place, heading) == clue.observation)
 }

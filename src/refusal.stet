@@ -1,19 +1,23 @@
 // Why a line was refused, and what its player is told.
 
-pub table Refusal | message: Str {
-  unknown_command | "That isn't a command. Try: help"
-  unprintable     | "That line has characters that can't be shown."
-  bad_name        | "Type: join CANOE NAME, each of 1 to 20 letters or digits."
-  not_aboard      | "Board a canoe first: join CANOE NAME"
-  already_aboard  | "You're already aboard. To change canoes, first: leave"
-  name_taken      | "Someone aboard has that name."
-  canoe_full      | "That canoe is full."
-  not_at_sea      | "We're ashore. To begin a voyage: sail"
-  already_shared  | "The crew has already heard that in this watch."
-  no_shares_left  | "The crew has no shares left."
-  already_at_sea  | "We're already at sea."
-  no_voyage       | "There's no chart or log until we set out: sail"
-  bad_heading     | "Type: steer N, NE, E, SE, S, SW, W or NW"
-  bad_sense       | "The signs are: swell, stars, birds, cross"
-  no_talk_at_sea  | "The wind takes your words. At sea you can only share, point and steer."
+pub table Refusal  | message: Str {
+  unknown_command  | "That isn't a command. Try: help"
+  unprintable      | "That line has characters that can't be shown."
+  bad_name         | "Type: join CANOE NAME, each of 1 to 20 letters or digits."
+  not_aboard       | "Board a canoe first: join CANOE NAME"
+  already_aboard   | "You're already aboard. To change canoes, first: leave"
+  name_taken       | "Someone aboard has that name."
+  canoe_full       | "That canoe is full."
+  not_at_sea       | "We're ashore. To begin a voyage: sail"
+  already_shared   | "The crew has already heard that in this watch."
+  no_shares_left   | "The crew has no shares left."
+  already_at_sea   | "We're already at sea."
+  no_voyage        | "There's no chart or log until we set out: sail"
+  bad_heading      | "Type: steer N, NE, E, SE, S, SW, W or NW"
+  bad_sense        | "The signs are: swell, stars, birds, cross"
+  no_talk_at_sea   | "The wind takes your words. At sea you can only share, point and steer."
+  bad_square       | "Name a square from A1 to Z18, as in: point K7"
+  no_post          | "You'll have a post in the next watch."
+  not_a_deckhand   | "A player reads that sign, and only they can tell it, with: share"
+  nothing_to_match | "You have no signs to go by in this watch."
 }
