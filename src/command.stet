@@ -21,6 +21,7 @@ pub type Action =
   | chart(Sense?)
   | match_signs
   | log
+  | review(watch: Int?)
 
 pub fn parse(line: [u8]) -> Command fails Refusal {
   text = (line.utf8() else fail Refusal.unprintable).replace("\t", " ")
@@ -47,6 +48,8 @@ pub fn parse(line: [u8]) -> Command fails Refusal {
     ["chart", sense] => :aboard(:chart(parse_sense(sense)))
     ["match"] => :aboard(:match_signs)
     ["log"] => :aboard(:log)
+    ["review"] => :aboard(:review(none))
+    ["review", watch] => :aboard(:review(watch.to_int() else fail Refusal.bad_watch))
     else => fail Refusal.unknown_command
   }
 }

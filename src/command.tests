@@ -12,10 +12,11 @@ expect parse("chart clouds") fails :bad_sense
 expect parse("ask stars") == :aboard(:ask(:star))
 expect parse("point K7") == :aboard(:point(Square { column: 10, row: 6 }))
 expect parse("point K70") fails :bad_square
+expect parse("review all") fails :bad_watch
 expect parse("dance") fails :unknown_command
 
 test "any line is read or refused" (start: Start, rest: List<u8>) {
   _ = parse(concat([start.name, " ", rest])) catch _ { return }
 }
 
-type Start = join | say | steer | chart | ask | point
+type Start = join | say | steer | chart | ask | point | review

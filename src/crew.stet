@@ -5,6 +5,7 @@ import ./compass { Point }
 import ./grid { Square }
 import ./reckoning { Clue }
 import ./refusal { Refusal }
+import ./review
 import ./senses { Sense }
 import ./voyage as voyages { Voyage }
 import ./words
@@ -70,6 +71,8 @@ pub fn Crew.act(edit self, id: PlayerId, action: Action, seed: u64) -> List<Mess
     :chart(some(sense)) => to_one(id, chart.signs(@latest().sea, sense))
     :match_signs => to_one(id, match_signs(@at_sea(), member))
     :log => to_one(id, words.log(@latest().log))
+    :review(none) => to_one(id, review.summary(@latest()))
+    :review(some(watch)) => to_one(id, review.one_watch(@latest(), watch))
   }
 }
 
@@ -163,11 +166,9 @@ fn Crew.end_watch(edit self, heading: Point) -> List<Message> {
   for edit member in @members { member.vote = none }
   edit voyage = @voyage else panic("votes are only cast at sea")
   voyage.sail(heading)
-  match voyage.outcome() {
-    none => @begin_watch()
-    some(:landfall) => @to_all("\nLANDFALL!")
-    some(:lost) => @to_all("\nLOST AT SEA.")
-  }
+  if voyage.outcome() is none { return @begin_watch() }
+  summary = review.summary(voyage) catch _ { panic("a finished voyage has a review") }
+  @to_all("\n--- The voyage is over. ---\n{summary}")
 }
 
 // What one member is told of the watch. It has their own observation, so it goes to them alone.

@@ -18,5 +18,6 @@ pub const commands = """
     look             see this watch again, with the votes so far
     log              list the headings and the shared clues
     chart [SIGN]     draw the ocean, or where to find: swell, stars, birds, cross
+    review [WATCH]   after a voyage, see how the clues narrowed your position
     leave, quit      leave the canoe, or the game
     """

@@ -178,3 +178,24 @@ test "only one of those who race for the last share gets it" with scenarios {
     expect send("ann", "log").count("\n  ") == 10
   })
 }
+
+test "a voyage ends with one review for all, and the next has new posts" with scenarios {
+  with_server(() => {
+    set_sail(["ann", "bo"])
+    _ = send("bo", "share")
+    var ending = ""
+    for _ in 0..11 {
+      expect send("ann", "review\nsteer n").contains("! The review comes when the voyage ends.")
+      ending = send("bo", "steer n")
+    }
+
+    expect ending == "ann would steer N.\nWaiting for bo.\n{receive("ann")}"
+    expect ending.contains("LOST. The water ran out")
+    expect ending.count("star rises") == 1 and not ending.contains("long swell")
+    expect ending.ends_with(send("ann", "review"))
+    expect send("ann", "review 1").contains("ruled out by bo")
+    expect send("ann", "steer n\nshare\nlook").count("! We're ashore.") == 3
+    expect send("ann", "say Again!\nsail")
+      .contains("  bo reads the long swell.\n  ann reads the stars.")
+  })
+}

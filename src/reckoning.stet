@@ -86,6 +86,8 @@ fn possible_canoes(sea: Ocean, log: [Watch]) -> List<Canoe> {
   claim terminates
 
   last = log.last() else return Point.all.map(current => Canoe { place: sea.home, current })
+
+  // allow(deep-input): there is one call for each watch, and a voyage has at most twelve.
   spread(possible_canoes(sea, log[..log.size - 1]), last.heading)
     .filter(canoe => fits(sea, canoe.place, last.heading, last.clues))
 }

@@ -20,4 +20,6 @@ pub table Refusal  | message: Str {
   no_post          | "You'll have a post in the next watch."
   not_a_deckhand   | "A player reads that sign, and only they can tell it, with: share"
   nothing_to_match | "You have no signs to go by in this watch."
+  still_at_sea     | "The review comes when the voyage ends."
+  bad_watch        | "Name one of the voyage's watches, as in: review 3"
 }

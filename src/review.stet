@@ -1,0 +1,83 @@
+// Shows a finished voyage: where the canoe went, and what each shared clue ruled out.
+import ./chart
+import ./grid { Square }
+import ./refusal { Refusal }
+import ./voyage as voyages { Stage, Voyage }
+import ./words
+
+const bar_width = 20
+
+pub fn summary(voyage: Voyage) -> Text fails Refusal {
+  stages = voyage.review() else fail Refusal.still_at_sea
+  sea = voyage.sea
+  drawing = chart.draw(sea, square => {
+    watch_letter(try stages.find_last_where(stage => stage.canoe.place == square))
+  })
+
+  var text =
+    "{drawing}\nThe letters are our true track. Each bar is the squares we could have been in."
+  widest = stages.map(stage => stage.possible[0].size).max() else panic("a voyage has a watch")
+  for at, stage in stages { text.add("\n{stage_bars(at, stage, widest)}") }
+
+  end = stages[stages.size - 1].canoe.place
+  ending = if voyage.outcome() == :landfall {
+    "LANDFALL! {sea.goal_name} rises from the sea after {stages.size} watches."
+  } else {
+    "LOST. The water ran out at {end.label()}, {end.distance(sea.goal)} squares from {sea.goal_name}."
+  }
+
+  "{text}\n\n{ending}\nTo chart one watch's clues: review 1 to {stages.size}. To go again: sail"
+}
+
+fn watch_letter(at: Size) -> Char { Char('a' + u8(at)) }
+
+fn stage_title(at: Size, stage: Stage) -> Text {
+  course = "sailed {stage.watch.heading.label()}, drifted {stage.canoe.current.label()}"
+  "Watch {at + 1} ({watch_letter(at)}): {course}, to {stage.canoe.place.label()}"
+}
+
+fn stage_bars(at: Size, stage: Stage, widest: Size) -> Text {
+  sizes = stage.possible.map(possible => possible.size)
+  var text = "{bar(sizes[0], sizes[0], widest)} {stage_title(at, stage)}"
+  for n, clue in stage.watch.clues {
+    text.add("\n{bar(sizes[n], sizes[n + 1], widest)}   {words.clue(clue, stage.watch.heading)}")
+  }
+
+  text
+}
+
+// Draws the squares that are left as #, and those just ruled out as dashes.
+fn bar(before: Int, after: Int, widest: Int) -> Text {
+  kept = "#".repeat((after * bar_width).ceil_div(widest))
+  whole = kept.pad_end((before * bar_width).ceil_div(widest), '-')
+  "{whole.pad_end(bar_width)} {"{after}".pad_start(3)}"
+}
+
+// Charts one watch, with each square marked by the clue that ruled it out.
+pub fn one_watch(voyage: Voyage, number: Int) -> Text fails Refusal {
+  stages = voyage.review() else fail Refusal.still_at_sea
+  if not (1 <= number <= stages.size) { fail Refusal.bad_watch }
+  stage = stages[number - 1]
+
+  var text = chart.draw(voyage.sea, square => symbol(stage, square))
+  text.add(
+    "\n{stage_title(number - 1, stage)}. Drift left {squares(stage.possible[0].size)} possible."
+  )
+  for n, clue in stage.watch.clues {
+    ruled_out = squares(stage.possible[n].size - stage.possible[n + 1].size)
+    text.add("\n  {n + 1}  {ruled_out} ruled out by {words.clue(clue, stage.watch.heading)}")
+  }
+
+  left = stage.possible[stage.watch.clues.size].size
+  "{text}\n  o  {squares(left)} still possible, including @, where we really were"
+}
+
+fn squares(count: Int) -> Text { count.with_noun("square", "squares") }
+
+fn symbol(stage: Stage, square: Square) -> Char? {
+  match stage.possible.find_where(possible => not possible.has(square)) {
+    some(0) => none
+    some(clue_number) => Char('0' + u8(clue_number))
+    none => if square == stage.canoe.place { '@' } else { 'o' }
+  }
+}
