@@ -5,7 +5,7 @@ import ./refusal { Refusal }
 import ./voyage as voyages { Stage, Voyage }
 import ./words
 
-const bar_width = 20
+const bar_width = 16
 
 pub fn summary(voyage: Voyage) -> Text fails Refusal {
   stages = voyage.review() else fail Refusal.still_at_sea
@@ -16,8 +16,7 @@ pub fn summary(voyage: Voyage) -> Text fails Refusal {
 
   var text =
     "{drawing}\nThe letters are our true track. Each bar is the squares we could have been in."
-  widest = stages.map(stage => stage.possible[0].size).max() else panic("a voyage has a watch")
-  for at, stage in stages { text.add("\n{stage_bars(at, stage, widest)}") }
+  for at, stage in stages { text.add("\n{stage_bars(at, stage)}") }
 
   end = stages[stages.size - 1].canoe.place
   ending = if voyage.outcome() == :landfall {
@@ -36,21 +35,25 @@ fn stage_title(at: Size, stage: Stage) -> Text {
   "Watch {at + 1} ({watch_letter(at)}): {course}, to {stage.canoe.place.label()}"
 }
 
-fn stage_bars(at: Size, stage: Stage, widest: Size) -> Text {
+fn stage_bars(at: Size, stage: Stage) -> Text {
   sizes = stage.possible.map(possible => possible.size)
-  var text = "{bar(sizes[0], sizes[0], widest)} {stage_title(at, stage)}"
+  var text =
+    "{bar(sizes[0], sizes[0], sizes[0])} {"{sizes[0]}".pad_start(10)}  {stage_title(at, stage)}"
   for n, clue in stage.watch.clues {
-    text.add("\n{bar(sizes[n], sizes[n + 1], widest)}   {words.clue(clue, stage.watch.heading)}")
+    change = "{sizes[n]} -> {sizes[n + 1]}"
+    text.add("\n{bar(sizes[n], sizes[n + 1], sizes[0])} {change.pad_start(10)}")
+    text.add("    {words.clue(clue, stage.watch.heading)}")
   }
 
   text
 }
 
-// Draws the squares that are left as #, and those just ruled out as dashes.
-fn bar(before: Int, after: Int, widest: Int) -> Text {
-  kept = "#".repeat((after * bar_width).ceil_div(widest))
-  whole = kept.pad_end((before * bar_width).ceil_div(widest), '-')
-  "{whole.pad_end(bar_width)} {"{after}".pad_start(3)}"
+// Draws a # for each square that's left, and a dash for each that was just ruled out. The bars of
+// a watch that began with too many squares to fit are scaled down.
+fn bar(before: Int, after: Int, at_first: Int) -> Text {
+  full = max(at_first, bar_width)
+  kept = "#".repeat((after * bar_width).ceil_div(full))
+  kept.pad_end((before * bar_width).ceil_div(full), '-').pad_end(bar_width)
 }
 
 // Charts one watch, with each square marked by the clue that ruled it out.

@@ -13,16 +13,16 @@ fn easy_voyage(watches: Int) -> Voyage {
 test "the summary has the track, and what each clue left" {
   lines = summary(easy_voyage(6)).lines()
   expect lines[10] == "10  . . . H . . a . .b# . . c . . d . . e . .fG . . . .  Turtle"
-  expect lines[20..24].map(line => line[20..]) == [
-    "   8 Watch 1 (a): sailed E, drifted E, to G10",
-    "   5   bo: the Turtle star rises dead ahead",
-    "   5   ann: the long swell runs true, on the starboard beam (from S)",
-    "   3   cy: birds make for land dead astern (to W)",
+  expect lines[20..24] == [
+    "########                  8  Watch 1 (a): sailed E, drifted E, to G10",
+    "#####---             8 -> 5    bo: the Turtle star rises dead ahead",
+    "#####                5 -> 5    ann: the long swell runs true, on the starboard beam (from S)",
+    "###--                5 -> 3    cy: birds make for land dead astern (to W)",
   ]
   expect lines.has("LANDFALL! Oruvel rises from the sea after 6 watches.")
 }
 
-expect bar(40, 10, 80) == "###-------            10"
+expect bar(40, 10, 80) == "##------        "
 
 test "a watch's chart marks each square with the clue that ruled it out" {
   lines = one_watch(easy_voyage(6), 1).lines()
