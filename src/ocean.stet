@@ -3,8 +3,9 @@ import random { Rng }
 import ./compass { Point }
 import ./grid { Square }
 
-const island_count = 9
+const island_count = 8
 const min_island_gap = 4
+const margin = 2  // An island any nearer to the edge would waste its lees and birds off the chart.
 
 // Each island fills one square. `islands` includes home and the goal.
 pub data Ocean {
@@ -24,7 +25,7 @@ pub fn invent(edit rng: Rng) -> Ocean {
   var islands: List<Square> = [home, goal]
   while islands.size < island_count {
     clear = grid.squares.filter(square => is_clear(square, islands))
-    islands.push(rng.choice(clear) else panic("eight islands can't crowd the whole chart"))
+    islands.push(rng.choice(clear) else panic("seven islands can't crowd the whole chart"))
   }
 
   // The swells cross, so that an island's two lees fall on different water.
@@ -41,7 +42,9 @@ pub fn invent(edit rng: Rng) -> Ocean {
 }
 
 fn is_clear(square: Square, islands: [Square]) -> Bool {
-  islands.all(island => island.distance(square) >= min_island_gap)
+  margin <= square.column < grid.width - margin
+    and margin <= square.row < grid.height - margin
+    and islands.all(island => island.distance(square) >= min_island_gap)
 }
 
 fn invent_name(edit rng: Rng) -> Text {
