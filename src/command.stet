@@ -17,6 +17,7 @@ pub type Action =
   | ask(Sense)
   | point(Square)
   | steer(Point)
+  | hurry
   | look
   | chart(Sense?)
   | match_signs
@@ -43,6 +44,7 @@ pub fn parse(line: [u8]) -> Command fails Refusal {
     ["point", ..] => fail Refusal.bad_square
     ["steer", point] => :aboard(:steer(Point.from_name(point) else fail Refusal.bad_heading))
     ["steer", ..] => fail Refusal.bad_heading
+    ["hurry"] => :aboard(:hurry)
     ["look"] => :aboard(:look)
     ["chart"] => :aboard(:chart(none))
     ["chart", sense] => :aboard(:chart(parse_sense(sense)))

@@ -10,6 +10,8 @@ import ./senses { Sense }
 import ./voyage as voyages { Voyage }
 import ./words
 
+const patience = 90s
+
 pub type PlayerId = distinct Int
 pub data Message { to: PlayerId, text: Text }
 
@@ -17,8 +19,11 @@ pub data Message { to: PlayerId, text: Text }
 // shows them a second observation.
 data Member { id: PlayerId, name: Name, post: Sense? = none, vote: Point? = none }
 
-// `voyage` is the one under way, or else the last one.
-pub type Crew { members: List<Member> = [], voyage: Voyage? = none }
+pub type Crew {
+  members: List<Member> = [],
+  voyage: Voyage? = none,  // The one under way, or else the last one.
+  first_vote_at: MonotonicTime? = none,
+}
   // No two members have the same post.
   claim every i in 0..@members.size {
     every j in 0..i {
@@ -52,7 +57,13 @@ pub fn Crew.leave(edit self, id: PlayerId) -> List<Message> {
 }
 
 // If the action begins a voyage, `seed` decides which.
-pub fn Crew.act(edit self, id: PlayerId, action: Action, seed: u64) -> List<Message> fails Refusal {
+pub fn Crew.act(
+  edit self,
+  id: PlayerId,
+  action: Action,
+  seed: u64,
+  now: MonotonicTime,
+) -> List<Message> fails Refusal {
   // A player can't give away another player's observation.
   claim before Voyage.share(_, _, sense) {
     every other in old @members { other.post != sense or other.id == id }
@@ -65,7 +76,8 @@ pub fn Crew.act(edit self, id: PlayerId, action: Action, seed: u64) -> List<Mess
     :share => @share(member)
     :ask(sense) => @ask_deckhand(sense)
     :point(square) => @point(member, square)
-    :steer(heading) => @vote(member, heading)
+    :steer(heading) => @vote(member, heading, now)
+    :hurry => @hurry(member, now)
     :look => to_one(id, "{briefing(@at_sea(), member)}\n{@roll_call()}")
     :chart(none) => to_one(id, chart.islands(@latest().sea))
     :chart(some(sense)) => to_one(id, chart.signs(@latest().sea, sense))
@@ -138,15 +150,28 @@ fn Crew.point(self, member: Member, square: Square) -> List<Message> fails Refus
   @to_all("{member.name} thinks we're near {square.label()}.")
 }
 
-fn Crew.vote(edit self, member: Member, heading: Point) -> List<Message> fails Refusal {
+fn Crew.vote(edit self, member: Member, heading: Point, now: MonotonicTime) -> List<Message>
+    fails Refusal {
   if not @is_at_sea() { fail Refusal.not_at_sea }
   @members[@seat_of(member.id)].vote = heading
+  if @first_vote_at is none { @first_vote_at = now }
   @to_all("{member.name} would steer {heading.label()}.") + @sail_if_agreed()
+}
+
+fn Crew.hurry(edit self, member: Member, now: MonotonicTime) -> List<Message> fails Refusal {
+  if not @is_at_sea() { fail Refusal.not_at_sea }
+  own = member.vote else fail Refusal.vote_first
+  began = @first_vote_at else panic("a vote has been cast")
+  if now - began < patience { fail Refusal.too_soon }
+
+  leaders = @leading_headings()
+  heading = if leaders.has(own) { own } else { leaders[0] }
+  @to_all("{member.name} won't wait any longer.") + @end_watch(heading)
 }
 
 fn Crew.sail_if_agreed(edit self) -> List<Message> {
   undecided = @members.filter(member => member.vote is none)
-  match favorites(@members.filter_map(member => member.vote)) {
+  match @leading_headings() {
     [] => []
     _ if not undecided.is_empty() => @to_all("Waiting for {names(undecided)}.")
     [heading] => @end_watch(heading)
@@ -155,7 +180,8 @@ fn Crew.sail_if_agreed(edit self) -> List<Message> {
 }
 
 // The headings that have the most votes.
-fn favorites(votes: [Point]) -> List<Point> {
+fn Crew.leading_headings(self) -> List<Point> {
+  votes = @members.filter_map(member => member.vote)
   Point.all.filter(heading => {
     support = votes.count(vote => vote == heading)
     support > 0 and Point.all.all(rival => votes.count(vote => vote == rival) <= support)
@@ -164,6 +190,7 @@ fn favorites(votes: [Point]) -> List<Point> {
 
 fn Crew.end_watch(edit self, heading: Point) -> List<Message> {
   for edit member in @members { member.vote = none }
+  @first_vote_at = none
   edit voyage = @voyage else panic("votes are only cast at sea")
   voyage.sail(heading)
   if voyage.outcome() is none { return @begin_watch() }

@@ -63,7 +63,7 @@ pub fn Harbor.leave(edit self, edit tx: Tx, id: PlayerId) fails Refusal {
 pub fn Harbor.act(edit self, edit tx: Tx, id: PlayerId, action: Action) fails Refusal {
   canoe = @players.at(id).canoe else fail Refusal.not_aboard
   seed = @fixed_seed else Random.bytes(8).load_le64(0)
-  messages = @crews.at_to_edit(canoe).act(id, action, seed)
+  messages = @crews.at_to_edit(canoe).act(id, action, seed, Clock.monotonic())
   @deliver(edit tx, messages)
 }
 

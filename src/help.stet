@@ -15,6 +15,7 @@ pub const commands = """
     match            mark the squares that fit what you've sensed and heard in this watch
     point K7         tell the crew where you think the canoe is
     steer NE         vote for a heading: N, NE, E, SE, S, SW, W or NW
+    hurry            sail without a silent crewmate, or break a tie, after 90 seconds
     look             see this watch again, with the votes so far
     log              list the headings and the shared clues
     chart [SIGN]     draw the ocean, or where to find: swell, stars, birds, cross

@@ -199,3 +199,39 @@ test "a voyage ends with one review for all, and the next has new posts" with sc
       .contains("  bo reads the long swell.\n  ann reads the stars.")
   })
 }
+
+test "neither silence nor a tie can hold a crew for more than 90 seconds" with scenarios {
+  other_line = each("look", "steer n")
+  with_server(() => {
+    set_sail(["ann", "bo"])
+    wait(10m)
+    expect send("ann", "hurry").starts_with("! Vote first")
+    _ = send("ann", "steer s")
+    wait(88s)
+    _ = send("bo", other_line)
+    expect send("ann", "hurry").contains("! Give the crew 90 seconds")
+    wait(2s)
+    expect send("ann", "hurry").contains("--- Watch 2: we sailed S.")
+    expect send("ann", "steer s\nhurry").contains("! Give the crew 90 seconds")
+  })
+}
+
+test "hurrying doesn't overrule a majority" with scenarios {
+  with_server(() => {
+    set_sail(["ann", "bo", "cy", "di"])
+    _ = send("ann", "steer n")
+    for name in ["bo", "cy"] { _ = send(name, "steer s") }
+    wait(90s)
+    expect send("ann", "hurry").contains("--- Watch 2: we sailed S.")
+  })
+}
+
+test "a player who is silent for an hour loses their seat" with scenarios {
+  with_server(() => {
+    set_sail(["ann", "bo"])
+    wait(59m)
+    _ = send("ann", "look")
+    wait(2m)
+    expect receive("ann") == "bo leaves the canoe.\n"
+  })
+}

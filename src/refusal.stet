@@ -22,4 +22,6 @@ pub table Refusal  | message: Str {
   nothing_to_match | "You have no signs to go by in this watch."
   still_at_sea     | "The review comes when the voyage ends."
   bad_watch        | "Name one of the voyage's watches, as in: review 3"
+  vote_first       | "Vote first, as in: steer NE"
+  too_soon         | "Give the crew 90 seconds from the watch's first vote."
 }
