@@ -7,7 +7,7 @@ import ./senses { Sense }
 // The name of a player or a canoe. Others see it, so it mustn't be able to pass for a message.
 pub type Name = Text where 1 <= it.size <= 20, it.bytes.all(byte => byte is 'a'..='z' | '0'..='9')
 
-pub type Command = help | quit | join(canoe: Name, name: Name) | leave | aboard(Action)
+pub type Command = help | rules | quit | join(canoe: Name, name: Name) | leave | aboard(Action)
 
 // What a member of a crew can do.
 pub type Action =
@@ -31,6 +31,7 @@ pub fn parse(line: [u8]) -> Command fails Refusal {
   lowered = text.lower_ascii()
   match lowered.words().list() {
     ["help"] => :help
+    ["rules"] => :rules
     ["quit"] => :quit
     ["join", canoe, name] => :join(parse_name(canoe), parse_name(name))
     ["join", ..] => fail Refusal.bad_name

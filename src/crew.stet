@@ -3,6 +3,7 @@ import ./chart
 import ./command { Action, Name }
 import ./compass { Point }
 import ./grid { Square }
+import ./help
 import ./reckoning { Clue }
 import ./refusal { Refusal }
 import ./review
@@ -104,7 +105,7 @@ fn Crew.set_out(edit self, seed: u64) -> List<Message> fails Refusal {
   opening =
     "\n{chart.islands(voyage.sea)}\nWe set out for {voyage.sea.goal_name}, and home sinks astern."
   @voyage = voyage
-  @to_all(opening) + @begin_watch()
+  @to_all("{opening}\n{help.departure}") + @begin_watch()
 }
 
 fn Crew.begin_watch(edit self) -> List<Message> {

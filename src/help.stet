@@ -3,7 +3,7 @@
 pub const welcome = """
     ~~~ Reading the Swells ~~~
     Find an island together, in a canoe that nobody can see.
-    Type: join CANOE NAME   (friends join the same canoe), or: help
+    Type: join CANOE NAME   (friends join the same canoe), or: rules, help
     """
 
 pub const commands = """
@@ -20,5 +20,31 @@ pub const commands = """
     log              list the headings and the shared clues
     chart [SIGN]     draw the ocean, or where to find: swell, stars, birds, cross
     review [WATCH]   after a voyage, see how the clues narrowed your position
+    rules            learn how the ocean works
     leave, quit      leave the canoe, or the game
+    """
+
+pub const departure = """
+    Each watch we sail 2 squares, and an unknown current carries us 1 more.
+    Try: match, share, point K7, and then: steer NE. For more: rules, help
+    """
+
+pub const rules = """
+    THE VOYAGE  End a watch on or beside the goal, within 12 watches. In each, the
+      canoe sails 2 squares on your heading, and the current carries it 1 more.
+      Diagonal steps count as 1. The current may flow any way at first. It usually
+      holds, but may turn one point in a watch, say from N to NE or NW. Islands are
+      low, and you slip past them. A reef keeps you on the chart.
+    THE SIGNS  Each of you reads one, and deckhands read the rest. None ever lies.
+      swell, cross  An island blocks a swell for 5 squares behind it, and bends it
+                    on either side of that lee. See: chart swell, chart cross
+      stars         Each band of 3 rows has its own star, rising in the east.
+      birds         Within 3 squares of land, they fly toward the nearest island.
+      The bow is the front, port is left and starboard is right. The beam is
+      straight out to the side, and the quarter is behind that.
+    THE CREW  You have 10 shares among you for the whole voyage, so save them for
+      signs that matter. Pointing and voting are free. When all have voted, the
+      heading with the most votes is sailed.
+    ADVICE  Compare where a sign puts you with where you steered: the difference is
+      the current. If you're lost, aim for the goal's lee or its birds.
     """

@@ -33,6 +33,14 @@ test "talk stays within a canoe" with scenarios {
   })
 }
 
+test "the rules and commands can be read before boarding" with scenarios {
+  with_server(() => {
+    _ = receive("ann")
+    expect send("ann", "rules").starts_with("THE VOYAGE")
+    expect send("ann", "help").starts_with("join CANOE NAME")
+  })
+}
+
 test "a mistake is explained, and the connection stays open" with scenarios {
   with_server(() => {
     _ = receive("ann")

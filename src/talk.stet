@@ -57,6 +57,7 @@ fn next_line(edit connection: listener.Connection, id: PlayerId) -> List<u8>? {
 fn run(id: PlayerId, order: Command) fails Refusal {
   shared_state.change(Shared, (state, tx) => match order {
     :help => state.tell(edit tx, id, help.commands)
+    :rules => state.tell(edit tx, id, help.rules)
     :quit => state.dismiss(edit tx, id)
     :join(canoe, name) => state.join(edit tx, id, canoe, name)
     :leave => state.leave(edit tx, id)
