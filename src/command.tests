@@ -13,6 +13,7 @@ expect parse("ask stars") == :aboard(:ask(:star))
 expect parse("point K7") == :aboard(:point(Square { column: 10, row: 6 }))
 expect parse("point K70") fails :bad_square
 expect parse("review all") fails :bad_watch
+expect parse("\u{3000}say hi") fails :unknown_command
 expect parse("dance") fails :unknown_command
 
 test "any line is read or refused" (start: Start, rest: List<u8>) {
