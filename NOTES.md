@@ -14,3 +14,16 @@
 6. Every voyage can be won, and a crewmate who leaves or falls silent can't strand the rest.
 
 ## Other rules
+The game's `rules` and `help` pages (src/help.stet) give the rules of play. These are the rest.
+- The first watch is sailed toward the goal with no vote, and counts as one of the twelve. Landfall in the twelfth counts, but passing the goal partway through a watch doesn't.
+- A crew that knew the currents could always arrive within ten watches. The review doesn't use that fact.
+- A lee outweighs a bend, and bends from both sides cancel. Birds midway between islands always pick the same one.
+- `match` uses your own observation and this watch's shared clues, and nothing from earlier watches.
+- A sign can be shared once in a watch.
+- Posts go in order of boarding: long swell, stars, birds, cross swell. They rotate for each new voyage, which any member may begin.
+- A deckhand takes the post of someone who leaves, and can be asked at once. Someone who boards at sea votes at once, and gets a post in the next watch.
+- A vote can be changed until the canoe sails. A tie waits. From 90 seconds after a watch's first vote, any voter may `hurry`: the heading with the most votes is sailed, or theirs in a tie.
+- On the review's track, a square that was visited twice shows the later watch.
+- A canoe and its voyage are forgotten when the last member leaves.
+- Commands and names ignore case. A name has 1 to 20 ASCII letters or digits, and a line has at most 512 bytes. A refused line gets a reply that begins with `!`, and the connection stays open.
+- A player is disconnected after an hour of silence, or if they stop reading and fall 64 KB behind.
