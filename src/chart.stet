@@ -33,10 +33,12 @@ fn island_symbol(sea: Ocean, square: Square) -> Char? {
 }
 
 pub fn islands(sea: Ocean) -> Text {
+  goal = "{sea.goal_name} ({sea.goal.label()})"
+  (long, cross) = (sea.long_swell_from.label(), sea.cross_swell_from.label())
   """
     {draw(sea, _ => none)}
-    H home ({sea.home.label()})   G {sea.goal_name} ({sea.goal.label()})   # other islands   North is up.
-    The long swell comes from {sea.long_swell_from.label()}, and the cross swell from {sea.cross_swell_from.label()}.
+    H home ({sea.home.label()})   G {goal}   # other islands   North is up.
+    The long swell comes from {long}, and the cross swell from {cross}.
     """
 }
 

@@ -209,7 +209,8 @@ fn briefing(voyage: Voyage, member: Member) -> Text {
     none => "You can vote now, and you'll have a post in the next watch."
   }
 
-  "--- Watch {voyage.log.size}: we sailed {heading.label()}. Water for {water}, {shares} left. ---\n{sensed}"
+  title = "Watch {voyage.log.size}: we sailed {heading.label()}"
+  "--- {title}. Water for {water}, {shares} left. ---\n{sensed}"
 }
 
 // This only reads the chart for a member. Carrying the position between watches is their job.

@@ -22,7 +22,8 @@ pub fn summary(voyage: Voyage) -> Text fails Refusal {
   ending = if voyage.outcome() == :landfall {
     "LANDFALL! {sea.goal_name} rises from the sea after {stages.size} watches."
   } else {
-    "LOST. The water ran out at {end.label()}, {end.distance(sea.goal)} squares from {sea.goal_name}."
+    gap = end.distance(sea.goal)
+    "LOST. The water ran out at {end.label()}, {gap} squares from {sea.goal_name}."
   }
 
   "{text}\n\n{ending}\nTo chart one watch's clues: review 1 to {stages.size}. To go again: sail"

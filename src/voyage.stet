@@ -1,12 +1,12 @@
 // One voyage: the canoe's true track, which is private to this module, and the crew's log.
 import random { Rng }
 import ./compass { Point, Turn }
+import ./grid { Square }
 import ./ocean { Ocean }
 import ./reckoning { Clue, Watch, could_be, explains, is_possible, leads_to }
+import ./refusal { Refusal }
 import ./sailing { Canoe }
 import ./senses { Observation, Sense }
-import ./refusal { Refusal }
-import ./grid { Square }
 
 pub const max_watches = 12
 pub const max_shares = 10
