@@ -19,6 +19,16 @@ pub fn Point.label(self) -> Text { @name.upper_ascii() }
 pub type Turn = left | straight | right
 
 pub fn Point.turned(self, turn: Turn) -> Point {
+  claim result.side(self) == match turn {
+    :left => Side.port_bow
+    :straight => Side.ahead
+    :right => Side.starboard_bow
+  }
+
+  // On the chart, a turn to the right is an eighth of a circle clockwise.
+  claim @east * result.south - @south * result.east == Int(turn) - 1
+  claim @east * result.east + @south * result.south > 0
+
   match turn {
     :left => Point.all[(Int(self) + 7) % 8]
     :straight => self

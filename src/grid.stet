@@ -13,13 +13,19 @@ pub const squares: List<Square> =
 
 // A diagonal step counts as one, as it does when sailing.
 pub fn Square.distance(self, other: Square) -> Int {
+  claim every steps in 0..width {
+    (result <= steps)
+      == (-steps <= other.column - @column <= steps and -steps <= other.row - @row <= steps)
+  }
+
   max((@column - other.column).abs(), (@row - other.row).abs())
 }
 
-// The compass point that leads most directly to another square.
+// A compass point that leads toward another square. Within six squares, it's the most direct one.
 pub fn Square.bearing_to(self, other: Square) -> Point {
   require self != other
   claim @moved(result.east, result.south).distance(other) < @distance(other)
+  claim if @distance(other) <= 6 { @is_best_bearing(result, other) }
 
   east = other.column - @column
   south = other.row - @row
@@ -36,6 +42,15 @@ pub fn Square.bearing_to(self, other: Square) -> Point {
   }
 
   if east > 0 { :ne } else { :nw }
+}
+
+// Whether `other` lies less than half a point off `point`. The tangent of that angle is just over
+// 41 / 100.
+pub spec fn Square.is_best_bearing(self, point: Point, other: Square) -> Bool {
+  (east, south) = (other.column - @column, other.row - @row)
+  along = east * point.east + south * point.south
+  across = south * point.east - east * point.south
+  100 * max(across, -across) < 41 * along
 }
 
 // A reef rings the chart, and whatever meets it slides along it.

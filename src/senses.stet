@@ -1,5 +1,5 @@
 // What can be sensed from a square, on a heading. Nothing else affects an observation.
-import ./compass { Point, Side }
+import ./compass { Point, Side, Turn }
 import ./grid { Row, Square }
 import ./ocean { Ocean }
 
@@ -47,9 +47,38 @@ pub fn observe(sea: Ocean, sense: Sense, place: Square, heading: Point) -> Obser
       == if sense == :long_swell { sea.long_swell_from } else { sea.cross_swell_from }
   }
 
+  // Outside a lee, a swell bends away from land that's on just one side.
+  claim if sense == :long_swell {
+    bends_truly(sea, place, sea.long_swell_from, heading, result)
+  }
+
+  claim if sense == :cross_swell {
+    bends_truly(sea, place, sea.cross_swell_from, heading, result)
+  }
+
+  // Each band of three rows has its own star, which rises in the east.
+  claim if sense == :star {
+    result is :rising(star, side)
+      and 3 * Int(star) <= place.row < 3 * Int(star) + 3
+      and side.point(heading) == :e
+  }
+
   // The bird watcher never misses land that's in range, and never sees birds without it.
   claim if sense == :birds {
     (result == :no_birds) == every island in sea.islands { island.distance(place) > 3 }
+  }
+
+  claim if sense == :birds {
+    result is (:no_birds | :birds_nesting | :birds_flying(_))
+      and (result == :birds_nesting) == sea.islands.has(place)
+  }
+
+  // Birds fly to the nearest island, so following them never leads away from it.
+  claim if result is :birds_flying(side) {
+    any i in 0..sea.islands.size {
+      is_first_nearest(sea.islands, i, place)
+        and place.is_best_bearing(side.point(heading), sea.islands[i])
+    }
   }
 
   match sense {
@@ -67,6 +96,39 @@ spec fn is_sheltered(sea: Ocean, place: Square, from: Point) -> Bool {
       island.column == place.column + steps * from.east
         and island.row == place.row + steps * from.south
     }
+  }
+}
+
+spec fn bends_truly(
+  sea: Ocean,
+  place: Square,
+  from: Point,
+  heading: Point,
+  felt: Observation,
+) -> Bool {
+  if is_sheltered(sea, place, from) { return felt == :blocked_swell }
+  match (is_flanked(sea, place, from, :left), is_flanked(sea, place, from, :right)) {
+    (true, false) => felt is :bent_swell(side) and side.point(heading) == from.turned(:right)
+    (false, true) => felt is :bent_swell(side) and side.point(heading) == from.turned(:left)
+    else => felt is :open_swell(_)
+  }
+}
+
+// Whether one step to that side of the swell, and four or fewer into it, would reach an island.
+spec fn is_flanked(sea: Ocean, place: Square, from: Point, side: Turn) -> Bool {
+  any island in sea.islands {
+    any steps in 0..5 {
+      island.column == place.column + from.turned(side).east + steps * from.east
+        and island.row == place.row + from.turned(side).south + steps * from.south
+    }
+  }
+}
+
+// Of several islands that are equally near, birds always pick the first.
+spec fn is_first_nearest(islands: [Square], chosen: Int, place: Square) -> Bool {
+  0 <= chosen < islands.size and every i, island in islands {
+    gap = island.distance(place) - islands[chosen].distance(place)
+    gap > 0 or (gap == 0 and i >= chosen)
   }
 }
 

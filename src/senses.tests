@@ -19,6 +19,21 @@ test "a swell bends inward on both sides of a lee" {
   expect heading_east(:cross_swell, "I12") == :bent_swell(:ahead)
 }
 
+// The claims speak of left and right. These cases tie them to the chart, for an island at M9.
+test "a swell from any point wraps in behind an island" {
+  (from, label, felt) = each(
+    (Point.n, "L11", Point.nw),
+    (Point.ne, "L11", Point.e),
+    (Point.e, "K8", Point.ne),
+    (Point.se, "K8", Point.s),
+    (Point.s, "N7", Point.se),
+    (Point.sw, "N7", Point.w),
+    (Point.w, "O10", Point.sw),
+    (Point.nw, "O10", Point.n),
+  )
+  expect feel_swell([at("M9")], from, at(label), heading: felt) == :bent_swell(:ahead)
+}
+
 test "opposite bends cancel, and a lee outweighs a bend" {
   expect feel_swell([at("I8"), at("K12")], :s, at("J7"), :s) == :open_swell(:ahead)
   expect feel_swell([at("I8"), at("J12")], :s, at("J7"), :s) == :blocked_swell
@@ -36,6 +51,27 @@ test "birds fly toward the nearest island within three squares" {
   expect heading_east(:birds, "M13") == :birds_flying(:port_quarter)
   expect heading_east(:birds, "N13") == :no_birds
   expect heading_east(:birds, "J10") == :birds_nesting
+}
+
+test "birds close in on an island from all sides" {
+  rows = List.filled_by(7, south => {
+    List
+      .filled_by(7, east => {
+        sighting = watch_birds([at("D4")], at("A1").moved(east, south), :n)
+        (if sighting is :birds_flying(side) { side.point(:n).label() } else { "#" }).pad_start(3)
+      })
+      .join("")
+  })
+
+  expect rows == [
+    " SE SE  S  S  S SW SW",
+    " SE SE SE  S SW SW SW",
+    "  E SE SE  S SW SW  W",
+    "  E  E  E  #  W  W  W",
+    "  E NE NE  N NW NW  W",
+    " NE NE NE  N NW NW NW",
+    " NE NE  N  N  N NW NW",
+  ]
 }
 
 test "turning the canoe moves a sign the other way" (sense: Sense, place: Square, heading: Point) {
