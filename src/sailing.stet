@@ -9,6 +9,10 @@ pub data Canoe { place: Square, current: Point }
 
 // The current turns first, and then adds one square to the distance sailed.
 pub fn Canoe.sailed(self, heading: Point, turn: Turn) -> Canoe {
+  claim result.current == @current.turned(turn)
+  claim result.place.column == (@place.column + 2 * heading.east + result.current.east).clamp(0, 25)
+  claim result.place.row == (@place.row + 2 * heading.south + result.current.south).clamp(0, 17)
+
   current = @current.turned(turn)
   place = @place.moved(speed * heading.east + current.east, speed * heading.south + current.south)
   Canoe { place, current }

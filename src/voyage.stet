@@ -23,7 +23,7 @@ pub type Voyage {
   turns: List<Turn>,   // How the current turns in each watch, including those to come.
 }
   claim 1 <= @log.size <= 12 and @track.size == @log.size + 1
-  claim @track[0].place == @sea.home
+  claim @track[0].place == @sea.home and @turns.size == 12
 
   // The canoe follows the logged headings, and each logged clue was true where it was shared.
   claim every i in 0..@log.size { leads_to(@track[i], @log[i].heading, @track[i + 1]) }
@@ -45,6 +45,11 @@ pub fn Voyage.new(take sea: Ocean, current: Point, take turns: List<Turn>) -> Vo
 }
 
 pub fn invent(seed: u64) -> Voyage {
+  claim result.log.size == 1 and result.log[0].clues.is_empty()
+
+  // Some course makes landfall by the tenth watch.
+  claim any watch in 2..11 { result.can_land_in(watch) }
+
   var rng = random.new(seed)
   loop {
     sea = ocean.invent(edit rng)
@@ -62,15 +67,44 @@ fn invent_turns(edit rng: Rng) -> List<Turn> {
   })
 }
 
+spec fn Voyage.can_land_in(self, watch: Int) -> Bool {
+  any canoe: Canoe {
+    @can_steer_to(canoe, watch) and canoe.place.distance(@sea.goal) <= 1
+  }
+}
+
+// Whether some headings would take the canoe from where it is to `canoe`, by the end of that watch.
+spec fn Voyage.can_steer_to(self, canoe: Canoe, watch: Int) -> Bool {
+  decreases watch
+
+  if watch <= @log.size { return watch == @log.size and canoe == @track[watch] }
+  watch <= @turns.size and any before: Canoe {
+    @can_steer_to(before, watch - 1)
+      and any heading: Point { canoe == before.sailed(heading, @turns[watch - 1]) }
+  }
+}
+
 fn Voyage.is_fair(self) -> Bool {
+  claim if result {
+    any watch in 2..11 { @can_land_in(watch) }
+  }
+
   var canoes = Set.of([@canoe()])
-  for turn in @turns[@log.size..max_watches - spare_watches] {
+  for sailed, turn in @turns[@log.size..max_watches - spare_watches] {
+    invariant every canoe in canoes { @can_steer_to(canoe, @log.size + sailed) }
+
     var next = Set<Canoe>()
     for canoe in canoes {
+      invariant every after in next { @can_steer_to(after, @log.size + sailed + 1) }
+
       next.extend(Point.all.map(heading => canoe.sailed(heading, turn)))
     }
 
-    if next.any(canoe => canoe.has_reached(@sea.goal)) { return true }
+    if next.any(canoe => canoe.has_reached(@sea.goal)) {
+      prove @can_land_in(@log.size + sailed + 1)
+      return true
+    }
+
     canoes = next
   }
 
@@ -85,6 +119,9 @@ pub fn Voyage.shares_left(self) -> Int { max_shares - @log.sum(watch => watch.cl
 
 // This is none while the canoe is at sea.
 pub fn Voyage.outcome(self) -> Outcome? {
+  claim (result == :landfall) == (@track[@track.size - 1].place.distance(@sea.goal) <= 1)
+  claim if result != :landfall { (result == :lost) == (@log.size == 12) }
+
   if @canoe().has_reached(@sea.goal) { return :landfall }
   if @log.size == max_watches { :lost } else { none }
 }
@@ -107,6 +144,7 @@ pub fn Voyage.share(edit self, teller: Str, sense: Sense) -> Clue fails Refusal 
   }
 
   claim @track == old @track and @log[..@log.size - 1] == (old @log)[..@log.size - 1]
+  claim @sea == old @sea and @turns == old @turns
 
   if @outcome() is not none { fail Refusal.not_at_sea }
   if @watch().clues.any(clue => clue.sense == sense) { fail Refusal.already_shared }
@@ -120,6 +158,8 @@ pub fn Voyage.share(edit self, teller: Str, sense: Sense) -> Clue fails Refusal 
 pub fn Voyage.sail(edit self, heading: Point) {
   require @outcome() is none
   claim @log == old @log + [Watch { heading }]
+  claim @track == old @track + [(old self).canoe().sailed(heading, @turns[@log.size - 1])]
+  claim @sea == old @sea and @turns == old @turns
 
   @track.push(@canoe().sailed(heading, @turns[@log.size]))
   @log.push(Watch { heading })
