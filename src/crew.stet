@@ -1,10 +1,12 @@
 // The players aboard one canoe, and their turns. Each change returns what they should be told.
+part privacy, privacy_lemmas
+
 import ./chart
 import ./command { Action, Name }
 import ./compass { Point }
 import ./grid { Square }
 import ./help
-import ./reckoning { Clue }
+import ./reckoning { Clue, Watch }
 import ./refusal { Refusal }
 import ./review
 import ./senses { Sense }
@@ -49,12 +51,12 @@ pub fn Crew.join(edit self, id: PlayerId, name: Name) -> List<Message> fails Ref
     "When everyone is here, type: sail"
   }
 
-  @to_all("{name} comes aboard. Crew: {names(@members)}.") + to_one(id, greeting)
+  to_all(@members, "{name} comes aboard. Crew: {names(@members)}.") + to_one(id, greeting)
 }
 
 pub fn Crew.leave(edit self, id: PlayerId) -> List<Message> {
   member = @members.remove(@seat_of(id))
-  @to_all("{member.name} leaves the canoe.") + @sail_if_agreed()
+  to_all(@members, words.leaves(member.name)) + @sail_if_agreed()
 }
 
 // If the action begins a voyage, `seed` decides which.
@@ -79,7 +81,7 @@ pub fn Crew.act(
     :point(square) => @point(member, square)
     :steer(heading) => @vote(member, heading, now)
     :hurry => @hurry(member, now)
-    :look => to_one(id, "{briefing(@at_sea(), member)}\n{@roll_call()}")
+    :look => to_one(id, "{briefing(@at_sea(), member)}\n{roll_call(@members)}")
     :chart(none) => to_one(id, chart.islands(@latest().sea))
     :chart(some(sense)) => to_one(id, chart.signs(@latest().sea, sense))
     :match_signs => to_one(id, match_signs(@at_sea(), member))
@@ -91,40 +93,47 @@ pub fn Crew.act(
 
 fn Crew.say(self, member: Member, text: Str) -> List<Message> fails Refusal {
   if @is_at_sea() { fail Refusal.no_talk_at_sea }
-  @to_all("{member.name} says: {text}")
+  to_all(@members, "{member.name} says: {text}")
 }
 
 fn Crew.set_out(edit self, seed: u64) -> List<Message> fails Refusal {
   if @is_at_sea() { fail Refusal.already_at_sea }
+  @embark(voyages.invent(seed))
+}
 
+fn Crew.embark(edit self, take voyage: Voyage) -> List<Message> {
   // Posts go by seat, so moving everyone along gives them a new sense for each voyage.
   if @voyage is not none { @members.push(@members.remove(0)) }
-  for edit member in @members { member.post = none }
+  @members = @members.map(member => Member { ..member, post: none })
 
-  voyage = voyages.invent(seed)
   opening =
     "\n{chart.islands(voyage.sea)}\nWe set out for {voyage.sea.goal_name}, and home sinks astern."
   @voyage = voyage
-  @to_all("{opening}\n{help.departure}") + @begin_watch()
+  to_all(@members, "{opening}\n{help.departure}") + @begin_watch()
 }
 
 fn Crew.begin_watch(edit self) -> List<Message> {
-  var messages = List<Message>()
-  if @members.any(member => member.post is none) {
-    @fill_posts()
-    messages += @to_all(@roll_call())
-  }
-
-  voyage = @voyage else panic("a watch is part of a voyage")
-  messages + @members.map(member => Message { to: member.id, text: "\n{briefing(voyage, member)}" })
+  (members, announcement) = give_out_posts(@members)
+  @members = members
+  announcement + @briefings()
 }
 
-fn Crew.fill_posts(edit self) {
+fn Crew.briefings(self) -> List<Message> {
+  voyage = @voyage else panic("a watch is part of a voyage")
+  @members.map(member => Message { to: member.id, text: "\n{briefing(voyage, member)}" })
+}
+
+// If anyone gets a new post, everyone is told who has which.
+fn give_out_posts(take members: List<Member>) -> (List<Member>, List<Message>) {
+  if members.all(member => member.post is not none) { return (members, []) }
   for sense in Sense.all {
-    if @keeper_of(sense) is not none { continue }
-    edit member = @members.first_where(each => each.post is none) else return
+    if keeper_of(members, sense) is not none { continue }
+    edit member = members.first_where(each => each.post is none) else break
     member.post = sense
   }
+
+  announcement = to_all(members, roll_call(members))
+  (members, announcement)
 }
 
 fn Crew.share(edit self, member: Member) -> List<Message> fails Refusal {
@@ -135,7 +144,7 @@ fn Crew.share(edit self, member: Member) -> List<Message> fails Refusal {
 // Deckhands keep the posts that no player has, and speak only when asked.
 fn Crew.ask_deckhand(edit self, sense: Sense) -> List<Message> fails Refusal {
   if not @is_at_sea() { fail Refusal.not_at_sea }
-  if @keeper_of(sense) is not none { fail Refusal.not_a_deckhand }
+  if keeper_of(@members, sense) is not none { fail Refusal.not_a_deckhand }
   @announce("a deckhand", sense)
 }
 
@@ -143,12 +152,12 @@ fn Crew.announce(edit self, teller: Str, sense: Sense) -> List<Message> fails Re
   edit voyage = @voyage else panic("the crew is at sea")
   clue = voyage.share(teller, sense)
   shares = voyage.shares_left().with_noun("share", "shares")
-  @to_all("Shared by {words.clue(clue, voyage.watch().heading)}. {shares} left.")
+  to_all(@members, "Shared by {words.clue(clue, voyage.watch().heading)}. {shares} left.")
 }
 
 fn Crew.point(self, member: Member, square: Square) -> List<Message> fails Refusal {
   if not @is_at_sea() { fail Refusal.not_at_sea }
-  @to_all("{member.name} thinks we're near {square.label()}.")
+  to_all(@members, "{member.name} thinks we're near {square.label()}.")
 }
 
 fn Crew.vote(edit self, member: Member, heading: Point, now: MonotonicTime) -> List<Message>
@@ -156,7 +165,7 @@ fn Crew.vote(edit self, member: Member, heading: Point, now: MonotonicTime) -> L
   if not @is_at_sea() { fail Refusal.not_at_sea }
   @members[@seat_of(member.id)].vote = heading
   if @first_vote_at is none { @first_vote_at = now }
-  @to_all("{member.name} would steer {heading.label()}.") + @sail_if_agreed()
+  to_all(@members, words.votes(member.name, heading)) + @sail_if_agreed()
 }
 
 fn Crew.hurry(edit self, member: Member, now: MonotonicTime) -> List<Message> fails Refusal {
@@ -165,24 +174,43 @@ fn Crew.hurry(edit self, member: Member, now: MonotonicTime) -> List<Message> fa
   began = @first_vote_at else panic("a vote has been cast")
   if now - began < patience { fail Refusal.too_soon }
 
-  leaders = @leading_headings()
-  heading = if leaders.has(own) { own } else { leaders[0] }
-  @to_all("{member.name} won't wait any longer.") + @end_watch(heading)
+  heading = hurried_heading(@members, own)
+  to_all(@members, words.hurries(member.name)) + @end_watch(heading)
+}
+
+fn hurried_heading(members: [Member], own: Point) -> Point {
+  leaders = leading_headings(members)
+  if leaders.has(own) { own } else { leaders[0] }
 }
 
 fn Crew.sail_if_agreed(edit self) -> List<Message> {
-  undecided = @members.filter(member => member.vote is none)
-  match @leading_headings() {
-    [] => []
-    _ if not undecided.is_empty() => @to_all("Waiting for {names(undecided)}.")
-    [heading] => @end_watch(heading)
-    else => @to_all("The vote is tied. Someone has to give way.")
+  claim match count_votes(old @members) {
+    :agreed(heading) => sails_on(old self, self, heading, result)
+    :undecided(messages) => result == messages and self == old self
+  }
+
+  match count_votes(@members) {
+    :agreed(heading) => @end_watch(heading)
+    :undecided(messages) => messages
+  }
+}
+
+// If the crew is undecided, the messages tell them why.
+type Tally = agreed(Point) | undecided(List<Message>)
+
+fn count_votes(members: [Member]) -> Tally {
+  silent = members.filter(member => member.vote is none)
+  match leading_headings(members) {
+    [] => :undecided([])
+    _ if not silent.is_empty() => :undecided(to_all(members, "Waiting for {names(silent)}."))
+    [heading] => :agreed(heading)
+    else => :undecided(to_all(members, "The vote is tied. Someone has to give way."))
   }
 }
 
 // The headings that have the most votes.
-fn Crew.leading_headings(self) -> List<Point> {
-  votes = @members.filter_map(member => member.vote)
+fn leading_headings(members: [Member]) -> List<Point> {
+  votes = members.filter_map(member => member.vote)
   Point.all.filter(heading => {
     support = votes.count(vote => vote == heading)
     support > 0 and Point.all.all(rival => votes.count(vote => vote == rival) <= support)
@@ -190,13 +218,34 @@ fn Crew.leading_headings(self) -> List<Point> {
 }
 
 fn Crew.end_watch(edit self, heading: Point) -> List<Message> {
-  for edit member in @members { member.vote = none }
+  claim sails_on(old self, self, heading, result)
+
+  @members = without_votes(@members)
   @first_vote_at = none
   edit voyage = @voyage else panic("votes are only cast at sea")
   voyage.sail(heading)
   if voyage.outcome() is none { return @begin_watch() }
   summary = review.summary(voyage) catch _ { panic("a finished voyage has a review") }
-  @to_all("\n--- The voyage is over. ---\n{summary}")
+  to_all(@members, "\n--- The voyage is over. ---\n{summary}")
+}
+
+// The canoe sails one watch. If it's still at sea, votes start again and everyone is briefed.
+spec fn sails_on(before: Crew, after: Crew, heading: Point, messages: [Message]) -> Bool {
+  (members, announcement) = give_out_posts(without_votes(before.members))
+  before.voyage is some(earlier)
+    and after.voyage is some(later)
+    and later.sea == earlier.sea
+    and later.log == earlier.log + [Watch { heading }]
+    and after.first_vote_at is none
+    and if after.is_at_sea() {
+      after.briefings() returns _
+        and after.members == members
+        and messages == announcement + after.briefings()
+    }
+}
+
+fn without_votes(members: [Member]) -> List<Member> {
+  members.map(member => Member { ..member, vote: none })
 }
 
 // What one member is told of the watch. It has their own observation, so it goes to them alone.
@@ -230,15 +279,15 @@ fn match_signs(voyage: Voyage, member: Member) -> Text fails Refusal {
   "{drawing}\no marks every square, near or far, that fits:{signs}"
 }
 
-fn Crew.roll_call(self) -> Text {
-  var lines = @members.map(member => {
+fn roll_call(members: [Member]) -> Text {
+  var lines = members.map(member => {
     post = if member.post is some(sense) { "reads {sense.title}" } else { "has just boarded" }
     vote = if member.vote is some(heading) { ", and would steer {heading.label()}" } else { "" }
     "  {member.name} {post}{vote}."
   })
 
   for sense in Sense.all {
-    if @keeper_of(sense) is none {
+    if keeper_of(members, sense) is none {
       lines.push("  A deckhand reads {sense.title}: ask {sense.word}")
     }
   }
@@ -255,8 +304,8 @@ fn Crew.at_sea(self) -> read Voyage fails Refusal {
 
 fn Crew.latest(self) -> read Voyage fails Refusal { @voyage else fail Refusal.no_voyage }
 
-fn Crew.keeper_of(self, sense: Sense) -> read Member? {
-  @members.first_where(member => member.post == sense)
+fn keeper_of(members: [Member], sense: Sense) -> read Member? {
+  members.first_where(member => member.post == sense)
 }
 
 fn Crew.seat_of(self, id: PlayerId) -> Size {
@@ -265,8 +314,8 @@ fn Crew.seat_of(self, id: PlayerId) -> Size {
 
 fn names(members: [Member]) -> Text { members.map(member => member.name[..]).join(", ") }
 
-fn Crew.to_all(self, text: Str) -> List<Message> {
-  @members.map(member => Message { to: member.id, text })
+fn to_all(members: [Member], text: Str) -> List<Message> {
+  members.map(member => Message { to: member.id, text })
 }
 
 fn to_one(id: PlayerId, text: Str) -> List<Message> { [Message { to: id, text }] }

@@ -35,7 +35,7 @@ test "whatever a crew does, nobody hears another's unshared observation" (
       secret = words.observation(sense, voyage.observe(sense), voyage.watch().heading)
       if words.log(voyage.log).contains(secret) { continue }
       for message in messages {
-        if message.text.contains(secret) { expect crew.keeper_of(sense)?.id == message.to }
+        if message.text.contains(secret) { expect keeper_of(crew.members, sense)?.id == message.to }
       }
     }
   }

@@ -1,4 +1,4 @@
-// Puts observations and the crew's log into words.
+// Puts observations, the crew's log and its news into words.
 import ./compass { Point }
 import ./reckoning { Clue, Watch }
 import ./senses { Observation, Sense }
@@ -29,6 +29,10 @@ pub fn log(watches: [Watch]) -> Text {
 
   lines.join("\n")
 }
+
+pub fn leaves(name: Str) -> Text { "{name} leaves the canoe." }
+pub fn votes(name: Str, heading: Point) -> Text { "{name} would steer {heading.label()}." }
+pub fn hurries(name: Str) -> Text { "{name} won't wait any longer." }
 
 expect observation(:long_swell, :bent_swell(:port_bow), :s)
   == "the long swell is bent, on the port bow (from SE)"

@@ -1,0 +1,126 @@
+// Proves that all a player is told at sea follows from their own sign and from what the whole crew
+// knows. It takes two crews that look alike to one viewer, wherever their canoes are and whatever
+// the others sense, and does the same thing to both. The server never calls this code.
+part of crew
+
+// Everything that can happen to a crew. Add a case for each new method that the harbor calls.
+pub type Event = join(Name) | leave | act(Action, seed: u64, now: MonotonicTime)
+
+type Reply = told(List<Message>) | refused(Refusal)
+
+data Effect { crew: Crew, reply: Reply }
+
+fn effect(take crew: Crew, actor: PlayerId, event: Event) -> Effect fails nothing {
+  messages = match event {
+    :join(name) => crew.join(actor, name)
+    :leave => crew.leave(actor)
+    :act(action, seed, now) => crew.act(actor, action, seed, now)
+  } catch refusal {
+    return Effect { crew, reply: :refused(refusal) }
+  }
+
+  Effect { crew, reply: :told(messages) }
+}
+
+pub proof fn no_event_leaks(a: Crew, b: Crew, viewer: PlayerId, actor: PlayerId, event: Event) {
+  require look_alike(a, b, viewer)
+  require every sense: Sense {
+    if a.may_share(actor, event, sense) { sense_alike(a, b, sense) }
+  }
+
+  require effect(a, actor, event) returns _ and effect(b, actor, event) returns _
+  claim leaks_nothing(a, effect(a, actor, event), effect(b, actor, event), viewer)
+
+  // One search for all events would take too long.
+  (first, second) = (effect(a, actor, event), effect(b, actor, event))
+  match event {
+    :join(_) => { prove leaks_nothing(a, first, second, viewer) }
+    :leave => leaving_is_safe(a, b, viewer, actor)
+    :act(:steer(_), _, _) => voting_is_safe(a, b, viewer, actor, event)
+    :act(:hurry, _, _) => hurrying_is_safe(a, b, viewer, actor, event)
+    :act(action, _, _) => {
+      prove leaks_nothing(a, first, second, viewer) by { cases action }
+    }
+  }
+}
+
+// The viewer reads the same in both crews, and they still look alike, so this holds for any series
+// of events. Only a new watch may tell them apart, by the viewer's new sign or by ending a voyage.
+spec fn leaks_nothing(before: Crew, first: Effect, second: Effect, viewer: PlayerId) -> Bool {
+  (a, b) = (first.crew, second.crew)
+  is_new_watch = a.watch_number() > before.watch_number() and b.watch_number() == a.watch_number()
+  has_news = not (a.is_at_sea() and b.is_at_sea() and feel_alike(a, b, viewer))
+  (is_new_watch and has_news)
+    or (look_alike(a, b, viewer) and read_alike(first.reply, second.reply, viewer))
+}
+
+// The same goes for setting out on any two voyages with the same chart and log.
+pub fn setting_out_leaks_nothing(
+  crew: Crew,
+  one: Voyage,
+  other: Voyage,
+  viewer: PlayerId,
+) -> ProofOnly<Bool> fails nothing {
+  claim result
+
+  var a = copy crew, b = copy crew
+  first = a.embark(one)
+  second = b.embark(other)
+
+  proof same_briefing(a, b, viewer)
+  proof_only(
+    if one.sea == other.sea and one.log == other.log {
+      know_alike(a, b)
+        and if feel_alike(a, b, viewer) { inbox(first, viewer) == inbox(second, viewer) }
+    }
+  )
+}
+
+spec fn look_alike(a: Crew, b: Crew, viewer: PlayerId) -> Bool {
+  a.is_at_sea() and b.is_at_sea() and know_alike(a, b) and feel_alike(a, b, viewer)
+}
+
+// The whole crew knows the posts, the votes, the chart and the log.
+spec fn know_alike(a: Crew, b: Crew) -> Bool {
+  a.members == b.members
+    and a.first_vote_at == b.first_vote_at
+    and a.voyage is some(one)
+    and b.voyage is some(other)
+    and one.sea == other.sea
+    and one.log == other.log
+}
+
+spec fn feel_alike(a: Crew, b: Crew, player: PlayerId) -> Bool {
+  every member in a.members {
+    if member.id == player and member.post is some(sense) { sense_alike(a, b, sense) }
+  }
+}
+
+spec fn sense_alike(a: Crew, b: Crew, sense: Sense) -> Bool {
+  a.voyage is some(one) and b.voyage is some(other) and one.observe(sense) == other.observe(sense)
+}
+
+// While shares are left, a player may give away their own sign, or one that no player reads.
+spec fn Crew.may_share(self, actor: PlayerId, event: Event, sense: Sense) -> Bool {
+  @voyage is some(voyage) and voyage.log.sum(watch => watch.clues.size) < 10 and match event {
+    :act(:share, _, _) => any member in @members { member.id == actor and member.post == sense }
+    :act(:ask(asked), _, _) => asked == sense and every member in @members { member.post != sense }
+    else => false
+  }
+}
+
+spec fn Crew.watch_number(self) -> Int {
+  if @voyage is some(voyage) { voyage.log.size } else { 0 }
+}
+
+// A refusal can give a secret away too.
+spec fn read_alike(a: Reply, b: Reply, viewer: PlayerId) -> Bool {
+  match (a, b) {
+    (:told(first), :told(second)) => inbox(first, viewer) == inbox(second, viewer)
+    else => a == b
+  }
+}
+
+spec fn inbox(messages: [Message], viewer: PlayerId) -> [Message] {
+  messages.filter(message => message.to == viewer)
+}

@@ -1,0 +1,94 @@
+// Lemmas for privacy.stet. Leaving, voting and hurrying each tell everyone the same news, and then
+// follow a tally of the votes, which doesn't depend on where the canoe is.
+part of crew
+
+proof fn leaving_is_safe(a: Crew, b: Crew, viewer: PlayerId, actor: PlayerId) {
+  require look_alike(a, b, viewer)
+  require effect(a, actor, :leave) returns _ and effect(b, actor, :leave) returns _
+  claim leaks_nothing(a, effect(a, actor, :leave), effect(b, actor, :leave), viewer)
+
+  (first, second) = (effect(a, actor, :leave), effect(b, actor, :leave))
+  seat = a.members.find_where(member => member.id == actor) else return
+  members = a.members.without(seat)
+  news = to_all(members, words.leaves(a.members[seat].name))
+  (one, other) = (Crew { ..a, members }, Crew { ..b, members })
+  prove follows(one, news, count_votes(members), first)
+  prove follows(other, news, count_votes(members), second)
+  tally_is_safe(one, other, viewer, news, count_votes(members), first, second)
+}
+
+proof fn voting_is_safe(a: Crew, b: Crew, viewer: PlayerId, actor: PlayerId, event: Event) {
+  require look_alike(a, b, viewer), event is :act(:steer(_), _, _)
+  require effect(a, actor, event) returns _ and effect(b, actor, event) returns _
+  claim leaks_nothing(a, effect(a, actor, event), effect(b, actor, event), viewer)
+
+  (first, second) = (effect(a, actor, event), effect(b, actor, event))
+  :act(:steer(heading), _, now) = event else return
+  seat = a.members.find_where(member => member.id == actor) else return
+  members = a.members.with_item_at(seat, Member { ..a.members[seat], vote: heading })
+  first_vote_at = a.first_vote_at else now
+  news = to_all(members, words.votes(a.members[seat].name, heading))
+  (one, other) = (Crew { ..a, members, first_vote_at }, Crew { ..b, members, first_vote_at })
+  prove follows(one, news, count_votes(members), first)
+  prove follows(other, news, count_votes(members), second)
+  tally_is_safe(one, other, viewer, news, count_votes(members), first, second)
+}
+
+proof fn hurrying_is_safe(a: Crew, b: Crew, viewer: PlayerId, actor: PlayerId, event: Event) {
+  require look_alike(a, b, viewer), event is :act(:hurry, _, _)
+  require effect(a, actor, event) returns _ and effect(b, actor, event) returns _
+  claim leaks_nothing(a, effect(a, actor, event), effect(b, actor, event), viewer)
+
+  (first, second) = (effect(a, actor, event), effect(b, actor, event))
+  if first.reply is :refused(_) { return }
+  member = a.members[a.seat_of(actor)]
+  own = member.vote else return
+  heading = hurried_heading(a.members, own)
+  news = to_all(a.members, words.hurries(member.name))
+  tally_is_safe(a, b, viewer, news, :agreed(heading), first, second)
+}
+
+proof fn tally_is_safe(
+  a: Crew,
+  b: Crew,
+  viewer: PlayerId,
+  news: [Message],
+  tally: Tally,
+  first: Effect,
+  second: Effect,
+) {
+  require look_alike(a, b, viewer), follows(a, news, tally, first), follows(b, news, tally, second)
+  claim leaks_nothing(a, first, second, viewer)
+
+  same_briefing(first.crew, second.crew, viewer)
+  if first.reply is :told(one) and second.reply is :told(other) {
+    prove one == news + one[news.size..]
+    prove other == news + other[news.size..]
+  }
+}
+
+spec fn follows(before: Crew, news: [Message], tally: Tally, done: Effect) -> Bool {
+  done.reply is :told(messages) and news.is_prefix_of(messages) and match tally {
+    :agreed(heading) => sails_on(before, done.crew, heading, messages[news.size..])
+    :undecided(rest) => messages[news.size..] == rest and done.crew == before
+  }
+}
+
+proof fn same_briefing(a: Crew, b: Crew, viewer: PlayerId) {
+  claim if know_alike(a, b)
+      and feel_alike(a, b, viewer)
+      and a.briefings() returns first
+      and b.briefings() returns second {
+    inbox(first, viewer) == inbox(second, viewer)
+  } by {
+    same_inbox(a.briefings(), b.briefings(), viewer)
+  }
+}
+
+proof fn same_inbox(a: [Message], b: [Message], viewer: PlayerId) {
+  require a.size == b.size
+  require every i in 0..a.size { a[i] == b[i] or (a[i].to != viewer and b[i].to != viewer) }
+  claim inbox(a, viewer) == inbox(b, viewer)
+
+  if a.size > 0 { same_inbox(a[..a.size - 1], b[..b.size - 1], viewer) }
+}
