@@ -1,5 +1,5 @@
 // The players aboard one canoe, and their turns. Each change returns what they should be told.
-part privacy, privacy_lemmas
+part events, privacy, privacy_lemmas
 
 import ./chart
 import ./command { Action, Name }
@@ -31,6 +31,13 @@ pub type Crew {
   claim every i in 0..@members.size {
     every j in 0..i {
       @members[i].post is none or @members[i].post != @members[j].post
+    }
+  }
+
+  // A vote stands only at sea, with the clock for `hurry` running.
+  claim every member in @members {
+    if member.vote is not none {
+      @first_vote_at is not none and @voyage is some(voyage) and voyage.outcome() is none
     }
   }
 
@@ -104,7 +111,7 @@ fn Crew.set_out(edit self, seed: u64) -> List<Message> fails Refusal {
 fn Crew.embark(edit self, take voyage: Voyage) -> List<Message> {
   // Posts go by seat, so moving everyone along gives them a new sense for each voyage.
   if @voyage is not none { @members.push(@members.remove(0)) }
-  @members = @members.map(member => Member { ..member, post: none })
+  @members = @members.map(member => Member { id: member.id, name: member.name })
 
   opening =
     "\n{chart.islands(voyage.sea)}\nWe set out for {voyage.sea.goal_name}, and home sinks astern."
@@ -179,6 +186,9 @@ fn Crew.hurry(edit self, member: Member, now: MonotonicTime) -> List<Message> fa
 }
 
 fn hurried_heading(members: [Member], own: Point) -> Point {
+  claim is_leading(members, result)
+  claim if is_leading(members, own) { result == own }
+
   leaders = leading_headings(members)
   if leaders.has(own) { own } else { leaders[0] }
 }
@@ -199,6 +209,8 @@ fn Crew.sail_if_agreed(edit self) -> List<Message> {
 type Tally = agreed(Point) | undecided(List<Message>)
 
 fn count_votes(members: [Member]) -> Tally {
+  claim every heading: Point { (result == :agreed(heading)) == is_agreed(members, heading) }
+
   silent = members.filter(member => member.vote is none)
   match leading_headings(members) {
     [] => :undecided([])
@@ -210,11 +222,29 @@ fn count_votes(members: [Member]) -> Tally {
 
 // The headings that have the most votes.
 fn leading_headings(members: [Member]) -> List<Point> {
-  votes = members.filter_map(member => member.vote)
+  claim every heading: Point { result.has(heading) == is_leading(members, heading) }
+  claim result.size < 2 or result[0] != result[1]
+
   Point.all.filter(heading => {
-    support = votes.count(vote => vote == heading)
-    support > 0 and Point.all.all(rival => votes.count(vote => vote == rival) <= support)
+    votes = members.count(member => member.vote == heading)
+    votes > 0 and Point.all.all(rival => members.count(member => member.vote == rival) <= votes)
   })
+}
+
+// Everyone has voted, and one heading has more votes than any other.
+spec fn is_agreed(members: [Member], heading: Point) -> Bool {
+  members.all(member => member.vote is not none) and every rival: Point {
+    rival == heading or support(members, rival) < support(members, heading)
+  }
+}
+
+spec fn is_leading(members: [Member], heading: Point) -> Bool {
+  support(members, heading) > 0
+    and every rival: Point { support(members, rival) <= support(members, heading) }
+}
+
+spec fn support(members: [Member], heading: Point) -> Int {
+  members.count(member => member.vote == heading)
 }
 
 fn Crew.end_watch(edit self, heading: Point) -> List<Message> {

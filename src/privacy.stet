@@ -3,25 +3,6 @@
 // the others sense, and does the same thing to both. The server never calls this code.
 part of crew
 
-// Everything that can happen to a crew. Add a case for each new method that the harbor calls.
-pub type Event = join(Name) | leave | act(Action, seed: u64, now: MonotonicTime)
-
-type Reply = told(List<Message>) | refused(Refusal)
-
-data Effect { crew: Crew, reply: Reply }
-
-fn effect(take crew: Crew, actor: PlayerId, event: Event) -> Effect fails nothing {
-  messages = match event {
-    :join(name) => crew.join(actor, name)
-    :leave => crew.leave(actor)
-    :act(action, seed, now) => crew.act(actor, action, seed, now)
-  } catch refusal {
-    return Effect { crew, reply: :refused(refusal) }
-  }
-
-  Effect { crew, reply: :told(messages) }
-}
-
 pub proof fn no_event_leaks(a: Crew, b: Crew, viewer: PlayerId, actor: PlayerId, event: Event) {
   require look_alike(a, b, viewer)
   require every sense: Sense {
@@ -48,7 +29,7 @@ pub proof fn no_event_leaks(a: Crew, b: Crew, viewer: PlayerId, actor: PlayerId,
 // of events. Only a new watch may tell them apart, by the viewer's new sign or by ending a voyage.
 spec fn leaks_nothing(before: Crew, first: Effect, second: Effect, viewer: PlayerId) -> Bool {
   (a, b) = (first.crew, second.crew)
-  is_new_watch = a.watch_number() > before.watch_number() and b.watch_number() == a.watch_number()
+  is_new_watch = a.has_sailed_since(before) and b.has_sailed_since(before)
   has_news = not (a.is_at_sea() and b.is_at_sea() and feel_alike(a, b, viewer))
   (is_new_watch and has_news)
     or (look_alike(a, b, viewer) and read_alike(first.reply, second.reply, viewer))
@@ -107,10 +88,6 @@ spec fn Crew.may_share(self, actor: PlayerId, event: Event, sense: Sense) -> Boo
     :act(:ask(asked), _, _) => asked == sense and every member in @members { member.post != sense }
     else => false
   }
-}
-
-spec fn Crew.watch_number(self) -> Int {
-  if @voyage is some(voyage) { voyage.log.size } else { 0 }
 }
 
 // A refusal can give a secret away too.

@@ -1,0 +1,107 @@
+// Proves what each event does to a crew's shares and votes. The server never calls this code.
+part of crew
+
+// Everything that can happen to a crew. Add a case for each new method that the harbor calls.
+pub type Event = join(Name) | leave | act(Action, seed: u64, now: MonotonicTime)
+
+type Reply = told(List<Message>) | refused(Refusal)
+
+data Effect { crew: Crew, reply: Reply }
+
+fn effect(take crew: Crew, actor: PlayerId, event: Event) -> Effect fails nothing {
+  messages = match event {
+    :join(name) => crew.join(actor, name)
+    :leave => crew.leave(actor)
+    :act(action, seed, now) => crew.act(actor, action, seed, now)
+  } catch refusal {
+    return Effect { crew, reply: :refused(refusal) }
+  }
+
+  Effect { crew, reply: :told(messages) }
+}
+
+pub proof fn a_refusal_costs_nothing(crew: Crew, actor: PlayerId, event: Event) {
+  claim if effect(crew, actor, event) returns done and done.reply is :refused(_) {
+    done.crew == crew
+  }
+}
+
+pub proof fn a_player_can_share_their_sign(
+  crew: Crew,
+  actor: PlayerId,
+  seed: u64,
+  now: MonotonicTime,
+) {
+  claim if effect(crew, actor, :act(:share, seed, now)) returns done
+      and crew.member(actor)?.post is some(sense) {
+    (done.reply is :told(_)) == crew.can_share(sense)
+  }
+}
+
+spec fn Crew.can_share(self, sense: Sense) -> Bool {
+  @is_at_sea()
+    and @voyage is some(voyage)
+    and voyage.log.sum(watch => watch.clues.size) < 10
+    and voyage.watch().clues.all(clue => clue.sense != sense)
+}
+
+// The next three show that nobody can be stranded: a player can always vote, the others can't undo
+// that, and 90 seconds later the player can sail on.
+pub proof fn a_vote_starts_the_clock(
+  crew: Crew,
+  actor: PlayerId,
+  heading: Point,
+  seed: u64,
+  now: MonotonicTime,
+) {
+  require crew.is_at_sea()
+  claim if effect(crew, actor, :act(:steer(heading), seed, now)) returns done {
+    done.crew.has_sailed_since(crew)
+      or (done.crew.member(actor)?.vote == heading
+        and done.crew.first_vote_at == (crew.first_vote_at else now))
+  }
+}
+
+pub proof fn nobody_can_undo_anothers_vote(
+  crew: Crew,
+  actor: PlayerId,
+  event: Event,
+  voter: PlayerId,
+) {
+  require voter != actor and crew.member(voter)?.vote is not none
+  claim if effect(crew, actor, event) returns done {
+    done.crew.has_sailed_since(crew)
+      or (done.crew.member(voter) == crew.member(voter)
+        and done.crew.first_vote_at == crew.first_vote_at)
+  }
+}
+
+pub proof fn a_voter_can_hurry_after_90_seconds(
+  crew: Crew,
+  actor: PlayerId,
+  seed: u64,
+  now: MonotonicTime,
+) {
+  claim if effect(crew, actor, :act(:hurry, seed, now)) returns done {
+    done.crew.has_sailed_since(crew)
+      == (crew.member(actor)?.vote is not none
+        and crew.first_vote_at is some(began)
+        and now - began >= 90s)
+  }
+}
+
+pub proof fn nobody_waits_for_one_who_left(crew: Crew, actor: PlayerId, heading: Point) {
+  claim if effect(crew, actor, :leave) returns done { not is_agreed(done.crew.members, heading) }
+}
+
+spec fn Crew.member(self, id: PlayerId) -> Member? {
+  @members.first_where(member => member.id == id)
+}
+
+spec fn Crew.has_sailed_since(self, before: Crew) -> Bool {
+  @watch_number() == before.watch_number() + 1
+}
+
+spec fn Crew.watch_number(self) -> Int {
+  if @voyage is some(voyage) { voyage.log.size } else { 0 }
+}
