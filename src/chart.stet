@@ -60,6 +60,18 @@ fn swell_legend(sense: Sense, from: Point) -> Text {
 }
 
 fn sign_symbol(sea: Ocean, sense: Sense, square: Square) -> Char? {
+  // The mark agrees with what's sensed in that square, on any heading.
+  claim every heading: Point {
+    from = if sense == :long_swell { sea.long_swell_from } else { sea.cross_swell_from }
+    match senses.observe(sea, sense, square, heading) {
+      :blocked_swell => result == '='
+      :bent_swell(side) => (result == '<' and side.point(heading) == from.turned(:left))
+        or (result == '>' and side.point(heading) == from.turned(:right))
+      :birds_flying(_) => result == 'v'
+      else => result is none
+    }
+  }
+
   // Heading into a swell puts its two bends on the two bows.
   heading = if sense == :cross_swell { sea.cross_swell_from } else { sea.long_swell_from }
   match senses.observe(sea, sense, square, heading) {

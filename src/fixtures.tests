@@ -1,4 +1,4 @@
-// A small ocean whose answers can be worked out by hand.
+// A small ocean whose answers can be worked out by hand, and a reader for printed charts.
 import ./grid { Square }
 import ./ocean { Ocean }
 
@@ -16,3 +16,14 @@ pub fn small_ocean() -> Ocean {
     cross_swell_from: :ne,
   }
 }
+
+// The two characters that a printed chart has for a square.
+pub fn cell(lines: [Str], square: Square) -> Text {
+  start = 3 + 2 * square.column
+  lines[square.row + 1][start..start + 2]
+}
+
+// A square's mark, without its water or its island. This is empty if it has none.
+pub fn mark_at(lines: [Str], square: Square) -> Text { cell(lines, square).trim_chars(scenery) }
+
+const scenery = ascii_set(" .#HG")
