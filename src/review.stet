@@ -79,6 +79,15 @@ pub fn one_watch(voyage: Voyage, number: Int) -> Text fails Refusal {
 fn squares(count: Int) -> Text { count.with_noun("square", "squares") }
 
 fn symbol(stage: Stage, square: Square) -> Char? {
+  require 1 <= stage.possible.size <= 10  // A clue's number has to be one digit.
+  claim (result is none) == not stage.possible[0].has(square)
+  claim (result == '@' or result == 'o') == stage.possible.all(possible => possible.has(square))
+  claim if result == '@' or result == 'o' { (result == '@') == (square == stage.canoe.place) }
+  claim every n in 1..stage.possible.size {
+    (result is some(mark) and Int(mark) == Int('0') + n)
+      == (not stage.possible[n].has(square) and every i in 0..n { stage.possible[i].has(square) })
+  }
+
   match stage.possible.find_where(possible => not possible.has(square)) {
     some(0) => none
     some(clue_number) => Char('0' + u8(clue_number))

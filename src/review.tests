@@ -1,4 +1,8 @@
-import ./fixtures { small_ocean }
+import random
+import ./compass { Point, Turn }
+import ./fixtures { mark_at, small_ocean }
+import ./ocean
+import ./senses { Sense }
 
 // Runs east with a following current. From G10, the birds fly back west to home.
 fn easy_voyage(watches: Int) -> Voyage {
@@ -37,4 +41,138 @@ expect one_watch(easy_voyage(5), 1) fails :still_at_sea
 
 test "only a watch that was sailed can be charted" {
   expect one_watch(easy_voyage(6), each(0, 7, Int.min_value())) fails :bad_watch
+}
+
+test "a lost voyage says how far away the goal was" {
+  var voyage = Voyage(small_ocean(), :w, List.filled(12, :straight))
+  for _ in 0..11 { voyage.sail(:e) }
+  expect summary(voyage).lines().has("LOST. The water ran out at P10, 6 squares from Oruvel.")
+}
+
+// With no heading, the crew holds the course that it set out on.
+data Plan { shared: [Sense?; 2], heading: Point? }
+
+test "any voyage's review reads back as what happened" (
+  seed: u64,
+  current: Point,
+  turns: [Turn; 12],
+  plans: [Plan; 11],
+) {
+  var rng = random.new(seed)
+  var voyage = Voyage(ocean.invent(edit rng), current, copy turns[..])
+  for plan in plans {
+    if voyage.outcome() is not none { break }
+    for sense in plan.shared.filter_map(sense => sense) {
+      _ = voyage.share("ann", sense) catch :already_shared | :no_shares_left { continue }
+    }
+
+    voyage.sail(plan.heading else voyage.log[0].heading)
+  }
+
+  expect_true_review(voyage)
+}
+
+test "a review reads back with all four signs shared in any watch" {
+  (current, watch) = (each(Point.e, Point.w), each(1..12))  // One makes landfall, and one is lost.
+  var voyage = Voyage(small_ocean(), current, List.filled(12, :straight))
+  while voyage.outcome() is none {
+    if voyage.log.size == watch {
+      for sense in Sense.all { _ = voyage.share("ann", sense) }
+    }
+
+    voyage.sail(:e)
+  }
+
+  expect_true_review(voyage)
+}
+
+// The stages are proved to be right, so this compares the text with them.
+fn expect_true_review(voyage: Voyage) {
+  stages = voyage.review() else panic("the voyage has ended")
+  text = summary(voyage)
+  lines = text.lines()
+  expect_track(lines, stages)
+
+  var next = 20
+  for at, stage in stages {
+    expect_bars(lines[next..next + stage.possible.size], at, stage)
+    next += stage.possible.size
+    expect_watch_chart(one_watch(voyage, at + 1).lines(), at, stage)
+  }
+
+  end = stages[stages.size - 1].canoe.place
+  goal = voyage.sea.goal_name
+  ending = match end.distance(voyage.sea.goal) {
+    0 | 1 => "LANDFALL! {goal} rises from the sea after {stages.size} watches."
+    gap => "LOST. The water ran out at {end.label()}, {gap} squares from {goal}."
+  }
+
+  hint = "To chart one watch's clues: review 1 to {stages.size}. To go again: sail"
+  expect lines[next..].join("\n") == "\n{ending}\n{hint}"
+}
+
+const letters = "abcdefghijkl"
+
+fn expect_track(lines: [Str], stages: [Stage]) {
+  var marks = Map<Square, Text>()
+  for at, stage in stages { marks[stage.canoe.place] = letters[at..at + 1] }
+  for square in grid.squares { expect mark_at(lines, square) == (marks.get(square) else "") }
+}
+
+fn expected_title(at: Size, stage: Stage) -> Text {
+  course = "sailed {stage.watch.heading.label()}, drifted {stage.canoe.current.label()}"
+  "Watch {at + 1} ({letters[at..at + 1]}): {course}, to {stage.canoe.place.label()}"
+}
+
+fn expect_bars(lines: [Str], at: Size, stage: Stage) {
+  at_first = stage.possible[0].size
+  for n, line in lines {
+    (before, after) = (stage.possible[max(n - 1, 0)].size, stage.possible[n].size)
+    expect line[16..].trim_start()
+      == if n == 0 {
+        "{after}  {expected_title(at, stage)}"
+      } else {
+        "{before} -> {after}    {words.clue(stage.watch.clues[n - 1], stage.watch.heading)}"
+      }
+
+    (kept, lost) = (line[..16].count("#"), line[..16].count("-"))
+    expect line.starts_with("#".repeat(kept) + "-".repeat(lost))
+    expect is_to_scale(kept, after, at_first) and is_to_scale(kept + lost, before, at_first)
+  }
+}
+
+// A mark stands for one square, or for up to a sixteenth of those that the watch began with.
+fn is_to_scale(marks: Int, count: Int, at_first: Int) -> Bool {
+  if at_first <= 16 {
+    marks == count
+  } else {
+    (marks - 1) * at_first < 16 * count <= marks * at_first
+  }
+}
+
+fn expect_watch_chart(lines: [Str], at: Size, stage: Stage) {
+  var marks = Map<Square, Text>()
+  for n, possible in stage.possible {
+    for square in possible {
+      marks[square] = if n < stage.watch.clues.size { "{n + 1}" } else { "o" }
+    }
+  }
+
+  marks[stage.canoe.place] = "@"
+  for square in grid.squares { expect mark_at(lines, square) == (marks.get(square) else "") }
+
+  // Each number in the key is one that a player could count on the chart.
+  var key = "{expected_title(at, stage)}. Drift left {in_words(marks.size)} possible."
+  for n, clue in stage.watch.clues {
+    count = in_words(marks.count((_, mark) => mark == "{n + 1}"))
+    key.add("\n  {n + 1}  {count} ruled out by {words.clue(clue, stage.watch.heading)}")
+  }
+
+  left = in_words(marks.count((_, mark) => mark == "o" or mark == "@"))
+  key.add("\n  o  {left} still possible, including @, where we really were")
+  expect lines[19..].join("\n") == key
+}
+
+fn in_words(count: Int) -> Text {
+  if count == 1 { "1 square" } else { "{count} squares" }
 }
