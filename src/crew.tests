@@ -1,5 +1,7 @@
 import tasks
-import ./fixtures { at, small_ocean }
+import ./fixtures { mark_at, small_ocean }
+import ./senses
+import ./voyage { Stage }
 
 type Seat = Int where 0 <= it < 5
 type Move = board_or_leave | act(Action) | all_steer(Point)
@@ -67,4 +69,99 @@ test "match marks the squares that fit, near or far" {
   lines = match_signs(crew.at_sea(), crew.members[0]).lines()
   expect lines[9] == " 9  . . . . o . . . . . o . . . . . . . . . . . o . . .  Ember"
   expect not lines[11].contains("o")
+}
+
+data Plan { sense: Sense, heading: Point }
+
+// Seats 0 to 2 read the first three signs, and a deckhand reads the last.
+fn Crew.share_sign(edit self, sense: Sense) -> List<Message> fails Refusal {
+  if sense == :cross_swell {
+    @play(0, :act(:ask(sense)), 0)
+  } else {
+    @play(Int(sense), :act(:share), 0)
+  }
+}
+
+fn Crew.answer(edit self, seat: Seat, action: Action) -> Text fails Refusal {
+  messages = @play(seat, :act(action), 0)
+  expect messages.map(message => message.to) == [PlayerId(seat)]
+  messages[0].text
+}
+
+fn true_stages(seed: u64, plans: [Plan]) -> List<Stage> {
+  var voyage = voyages.invent(seed)
+  for plan in plans {
+    if voyage.outcome() is none { voyage.sail(plan.heading) }
+  }
+
+  voyage.review() else panic("eleven headings end a voyage")
+}
+
+test "in every watch, what's noticed, shared, logged and matched is true of the canoe's place" (
+  seed: u64,
+  plans: [Plan; 11],
+) {
+  var crew = Crew()
+  for seat in 0..3 { _ = crew.join(PlayerId(seat), "p{seat}") }
+  var briefings = crew.set_out(seed), log = List<Text>()
+  sea = crew.latest().sea
+  stages = true_stages(seed, plans)
+  for at, stage in stages[..stages.size - 1] {
+    (place, heading, shared) = (stage.canoe.place, stage.watch.heading, plans[at].sense)
+    truths = Sense.all.map(sense => senses.observe(sea, sense, place, heading))
+    told = Sense.all.map(sense => words.observation(sense, truths[Int(sense)], heading))
+    for seat, briefing in briefings.last_items(3) {
+      expect briefing.to == PlayerId(seat)
+      expect briefing.text.contains(
+        "Watch {at + 1}: we sailed {heading.label()}. Water for {11 - at} "
+      )
+      expect briefing.text.contains(", {10 - at} share")
+      expect briefing.text.ends_with("You alone notice: {told[seat]}.")
+      expect crew.answer(seat, :look).starts_with(briefing.text.trim())
+    }
+
+    log.push("Watch {at + 1}: sailed {heading.label()}")
+    var known: List<Sense> = [Sense.all[at % 3]]
+    if at < 10 {
+      clue = "{["p0", "p1", "p2", "a deckhand"][Int(shared)]}: {told[Int(shared)]}"
+      heard = crew.share_sign(shared)
+      expect heard.count(message => message.text.starts_with("Shared by {clue}. {9 - at} share"))
+        == 3
+      log.push("  {clue}")
+      known.push(shared)
+    }
+
+    expect crew.answer(0, :log) == log.join("\n")
+    lines = crew.answer(at % 3, :match_signs).lines()
+    expect grid.squares.filter(square => mark_at(lines, square) == "o")
+      == grid.squares.filter(square => {
+        known.all(sense => senses.observe(sea, sense, square, heading) == truths[Int(sense)])
+      })
+
+    briefings = crew.play(0, :all_steer(plans[at].heading), seed)
+  }
+}
+
+test "a player gets the chart or the watch that they typed" {
+  var crew = lone_sailor(:w)
+  while crew.is_at_sea() { _ = crew.play(0, :all_steer(:e), 0) }
+  voyage = copy crew.latest()
+  signs = [
+    ("swell", Sense.long_swell),
+    ("stars", :star),
+    ("birds", :birds),
+    ("cross", :cross_swell),
+  ]
+  for (word, sense) in signs {
+    expect crew.answer(0, typed("chart {word}")) == chart.signs(voyage.sea, sense)
+  }
+
+  for watch in 1..=12 {
+    expect crew.answer(0, typed("review {watch}")) == review.one_watch(voyage, watch)
+  }
+}
+
+fn typed(line: Str) -> Action fails Refusal {
+  :aboard(action) = command.parse(line) else panic("the line is a crew's command")
+  action
 }
