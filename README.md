@@ -29,19 +29,40 @@ Start the server with `--seed 7` to get the same voyage every time. There are no
 
 ## What's proved
 
+**The signs**
+- Each observation, and each clue in the log, is worked out from the true place and heading of its watch.
+- A swell is blocked exactly when an island lies within five squares straight up it. Otherwise it bends one point, in toward the lee, exactly when there's a lee on just one side. An open swell comes from its charted direction.
+- Each band of three rows has its own star, which rises in the east.
+- There are birds exactly when land is within three squares. They nest on an island, and elsewhere fly on the compass point that leads most directly to the nearest one.
+- The mark that a sign's chart picks for a square agrees with what's sensed there, on any heading.
+
+**The voyage and its review**
+- In a watch the canoe sails two squares and drifts one, as far as the reef allows. A voyage ends in landfall exactly when the canoe is on or beside the goal, and is otherwise lost after twelve watches.
 - Every set of possible positions in the review includes the canoe's true place, before and after each clue.
 - Each set has exactly the squares that some run of currents could lead to, given the headings and the clues shared up to then. Nothing else narrows it.
-- Each observation, and each clue in the log, is worked out from the true place and heading of its watch.
-- A swell is blocked exactly when an island lies within five squares straight up it. An open swell comes from its charted direction. There are birds exactly when land is within three squares.
-- A voyage has at most ten shares. A refused share changes nothing, and no player can share what another member of the crew senses.
 - A review exists exactly when the voyage is over.
 
-The proofs about positions use the game's own rules for moving and sensing, so they don't show that those rules are right.
+**Secrets** (src/privacy.stet)
+- From setting out until the voyage ends, all that's addressed to a player depends only on their own sign and on what the whole crew knows: the chart, the log, the posts, the votes, the commands given, and that they're still at sea. That covers boarding, leaving, every command of a crew, and their refusals.
+- No player can share what another member of the crew senses.
+
+**Shares and votes** (mostly src/events.stet)
+- A voyage has at most ten shares. At sea, a player with a post is refused a share exactly when there are none left, or that sign has been shared in this watch. No refusal changes the crew or its voyage.
+- The votes count as agreed exactly when all are in and one heading has the most. `hurry` picks a heading with the most votes, and the voter's own if it's one of those.
+- A player at sea can always vote. Nobody else can undo that vote or restart the clock, except by sailing on, and 90 seconds after the watch's first vote that player's `hurry` sails the canoe. If someone leaves and the rest agree, they don't have to wait.
+
+### Where the proofs stop
+
+- They cover calls that return. That nothing panics is only tested.
+- They end at observations, squares and marks, and don't say that the printed text is right.
+- The proof about secrets ends at the messages that a crew addresses to its players. It says nothing of delivering them or of timing. It also takes the currents to be unrelated to the chart, though one seed makes both: anyone who knows the seed, as with `--seed`, or can work it out from the chart, knows the voyage.
+
+## What's checked as it runs
+
+Each voyage is checked as it's invented, and thrown away unless it can be won. It's proved that for a voyage that passes, some course makes landfall by the tenth watch. That one is always found is only tested.
 
 ## What's only tested
 
-- How far a canoe moves, which way a swell bends, which star rises and which way birds fly.
-- That no message gives away the canoe's place or another player's unshared observation.
-- Turning the review and the charts into text, reading commands, voting, joining, leaving, and slow or silent players.
-
-That a voyage can be won is checked each time one is invented, and tested.
+- **The printed text.** Tests on generated oceans and voyages read it back: every square of each sign's chart, with its legend; what's noticed, shared, logged and matched in each watch; and the review's track, bars, counts and ending, and every square of each watch's chart.
+- **Delivery.** Each connection gets just what its own crew addressed to it. Without `--seed`, voyages differ.
+- Reading commands, laying out islands, giving out seats and posts, that a deckhand answers, and slow, silent or racing players.
