@@ -85,6 +85,17 @@ test "a player who stops reading is dropped, and delays nobody" with scenarios {
   })
 }
 
+test "a flood of talk doesn't cost a crewmate their seat" with scenarios {
+  with_server(() => {
+    board("tern", ["ann", "bo"])
+    speech = "say {"a".repeat(500)}\n".repeat(40)
+    for _ in 0..10 { _ = send("ann", speech) }
+    _ = receive("bo")
+    expect receive("ann") == ""
+    expect send("bo", "say Still here") == "bo says: Still here\n"
+  })
+}
+
 test "a shutdown doesn't wait for an idle player" with scenarios {
   with_server(() => {
     board("tern", ["ann"])
