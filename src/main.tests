@@ -96,6 +96,58 @@ test "a flood of talk doesn't cost a crewmate their seat" with scenarios {
   })
 }
 
+// The free ways to make a canoe's other players hear something.
+table Noise | text: Str {
+  say       | "say Is anybody there, or am I talking to the birds?"
+  point     | "point k7"
+  vote      | "steer n"
+  reboard   | "leave\njoin tern NAME"
+}
+
+data Flood { noise: Noise, repeats: Repeats, pause: Seconds }
+type Repeats = Int where 1 <= it <= 200
+type Seconds = Int where 0 <= it <= 15
+
+test "whatever others send, a player who reads within a minute plays on" (
+  is_at_sea: Bool,
+  floods: [Flood; 3],
+) with scenarios {
+  name = "a".repeat(20)
+  with_server(() => {
+    // Cy is sent the same news as Bo, and reads it at once.
+    board("tern", ["bo", "cy", name])
+    var news = ""
+
+    // This fills Bo's socket, and nearly fills the outbox behind it.
+    for _ in 0..4 {
+      _ = send(name, "say {"a".repeat(500)}\n".repeat(60))
+      news.add(receive("cy"))
+    }
+
+    // Each is told their own sign, so only what comes after that is the same for both.
+    if is_at_sea { _ = send("cy", "sail") }
+    var latest = ""
+    for flood in floods {
+      _ = send(name, "{flood.noise.text.replace("NAME", name)}\n".repeat(flood.repeats))
+      latest.add(receive("cy"))
+      wait(Duration.from_seconds(flood.pause))
+    }
+
+    heard = receive("bo")
+    expect receive("cy") == ""
+    expect send("bo", "look").contains(if is_at_sea { "You alone" } else { "! We're ashore." })
+
+    // Bo has all of the news, or else a warning and all that came after it.
+    match heard.cut_text("! You fell behind").1 {
+      none => { expect heard.starts_with(news) and heard.ends_with(latest) }
+      some(rest) => {
+        after = rest.cut('\n').1 else panic("the warning is a whole line")
+        expect after != "" and latest.ends_with(after)
+      }
+    }
+  })
+}
+
 test "a shutdown doesn't wait for an idle player" with scenarios {
   with_server(() => {
     board("tern", ["ann"])
