@@ -26,4 +26,5 @@ The game's `rules` and `help` pages (src/help.stet) give the rules of play. Thes
 - On the review's track, a square that was visited twice shows the later watch.
 - A canoe and its voyage are forgotten when the last member leaves.
 - Commands and names ignore case. A name has 1 to 20 ASCII letters or digits, and a line has at most 512 bytes. A refused line gets a reply that begins with `!`, and the connection stays open.
-- A player is disconnected after an hour of silence, or if they stop reading and fall 64 KB behind.
+- A player who falls 64 KB behind keeps their seat. They skip the lines that were waiting, and are told so.
+- A player is disconnected after an hour of silence, or if their connection is backed up and takes nothing for a minute.

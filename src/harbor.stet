@@ -6,7 +6,8 @@ import ./command { Action, Name }
 import ./crew { Crew, Message, PlayerId }
 import ./refusal { Refusal }
 
-const max_outbox_size = 64 << 10  // A player who falls further behind than this is disconnected.
+const max_outbox_size = 64 << 10
+const missed_lines = "! You fell behind, and missed some lines. To catch up: look, log or review\n"
 const output_added = tasks.Notify.new()
 
 pub shared port Shared = SharedState<Harbor>
@@ -80,9 +81,10 @@ fn Harbor.deliver(edit self, edit tx: Tx, messages: [Message]) {
 pub fn Harbor.tell(edit self, edit tx: Tx, id: PlayerId, text: Str) {
   edit outbox = @players.at_to_edit(id).outbox
   if outbox.is_last { return }
-  outbox.is_last = outbox.text.size + text.size > max_outbox_size
-  outbox.text.add(if outbox.is_last { "! You fell too far behind." } else { text })
-  outbox.text.push('\n')
+
+  // Anyone aboard can fill this, so a full outbox mustn't cost the player their seat.
+  if outbox.text.size + text.size > max_outbox_size { outbox.text = missed_lines }
+  outbox.text.add("{text}\n")
   tx.wake_all(output_for(id))
 }
 

@@ -90,7 +90,8 @@ test "a flood of talk doesn't cost a crewmate their seat" with scenarios {
     board("tern", ["ann", "bo"])
     speech = "say {"a".repeat(500)}\n".repeat(40)
     for _ in 0..10 { _ = send("ann", speech) }
-    _ = receive("bo")
+    heard = receive("bo")
+    expect heard.contains("! You fell behind") and heard.size < 130 << 10  // The rest wasn't kept.
     expect receive("ann") == ""
     expect send("bo", "say Still here") == "bo says: Still here\n"
   })
