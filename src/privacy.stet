@@ -57,6 +57,22 @@ pub fn setting_out_leaks_nothing(
   )
 }
 
+// Ashore, `sail` does nothing but that, so it can't give away the seed or the voyage that it makes.
+pub fn sailing_only_embarks(
+  crew: Crew,
+  actor: PlayerId,
+  seed: u64,
+  now: MonotonicTime,
+) -> ProofOnly<Bool> fails nothing {
+  require not crew.is_at_sea()
+  claim result
+
+  var embarked = copy crew
+  messages = embarked.embark(voyages.invent(seed))
+  done = effect(crew, actor, :act(:sail, seed, now))
+  proof_only(done == Effect { crew: embarked, reply: :told(messages) })
+}
+
 spec fn look_alike(a: Crew, b: Crew, viewer: PlayerId) -> Bool {
   a.is_at_sea() and b.is_at_sea() and know_alike(a, b) and feel_alike(a, b, viewer)
 }
