@@ -55,6 +55,22 @@ test "every voyage begins at sea, and some course wins it" (seed: u64) {
   }
 }
 
+test "the current may flow any way, whatever the swells, and it usually holds" {
+  voyages = List.filled_by(1000, seed => invent(u64(seed)))
+  for current in Point.all {
+    seas = voyages.filter(voyage => voyage.track[0].current == current).map(voyage => voyage.sea)
+    expect Set.of(seas.map(sea => sea.long_swell_from)).size == 8
+    expect Set.of(seas.map(sea => sea.cross_swell_from)).size == 8
+  }
+
+  for watch in 0..12 {
+    expect 500 < voyages.count(voyage => voyage.turns[watch] == :straight) < 700
+    for turn in [Turn.left, Turn.right] {
+      expect voyages.count(voyage => voyage.turns[watch] == turn) > 100
+    }
+  }
+}
+
 data Plan { shared: List<Sense>, heading: Point }
 
 // Follows the plans, and then sails north in silence until the voyage ends.
