@@ -311,6 +311,19 @@ test "a player who is silent for an hour loses their seat" with scenarios {
   })
 }
 
+test "hearing from the crew doesn't keep a silent player's seat" with scenarios {
+  with_server(() => {
+    set_sail(["ann", "bo"])
+    for _ in 0..5 {
+      wait(11m)
+      expect send("ann", "point k7") == receive("bo")
+    }
+
+    wait(8m)
+    expect receive("ann") == "bo leaves the canoe.\n"
+  })
+}
+
 test "without a seed, no voyage gives away the next" with scenarios {
   scenarios.run(main, settings: ["--listen", "127.0.0.1:8090"], () => {
     _ = receive("ann")
