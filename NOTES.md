@@ -1,17 +1,23 @@
 # Notes
 
 ## Open questions about the spec
-- **May the crew talk freely at sea?** Free talk would undo the limit on sharing, so `say` works only ashore. At sea the crew can share, point at a square and vote.
+- **May the crew talk freely at sea?** Free talk would undo the limit on sharing, so `say` works only ashore. At sea the crew can share, point at a square and vote. A crew that wants to can still get around the limit, by a code of `point`s, or by leaving and boarding again as `iseetheturtlestar`.
 - **Should the possible positions show during the voyage?** The spec has no position marker and shows them at the end, so keeping track is left to the crew.
 - **Is "we haven't landed yet" a clue?** Nobody shared it, so the review doesn't use it. A square beside the goal can stay possible while the voyage goes on.
+- **Should a crew be able to keep strangers out?** Anyone who knows a canoe's name can board, even at sea and on several connections. They can outvote a small crew, spend its shares on deckhands, or `sail` before the others have studied the review. The alternative is a password, or closing the canoe at sea.
+- **Should there be a limit on how fast a player sends?** There's none, so one player can bury the crew's screens in `say` or `point`. A long flood can still drop a connection that takes less than about 6 KB a second.
+- **Should my observation stay secret if I leave?** A deckhand takes my post and can be asked at once, for a share, even if my connection only dropped. The alternative is to leave the post empty until the next watch.
+- **Should a small crew get to read every sign?** Players only trade posts among themselves, so someone alone always reads the long swell, and two never read the birds. The alternative is to rotate through the deckhands' posts too.
+- **Should the chart show which way birds fly between two equally near islands?** `match` and the review know, but `chart birds` doesn't say. So the review can rule out a square that a crew working by hand would have kept.
 
 ## Rules that must always hold
 1. What I sense is true: it follows from the canoe's place and heading, and an island between me and a swell blocks it.
 2. The possible positions always include the place where we really were.
 3. The review narrows our position only by the clues that we shared.
-4. Nobody sees the canoe before the voyage ends, and nobody hears my observation unless I share it.
+4. Nobody sees the canoe before the voyage ends, and nobody hears my observation unless I share it or leave.
 5. We never share more observations than the limit, and a refused share costs nothing.
 6. Every voyage can be won, and a crewmate who leaves or falls silent can't strand the rest.
+7. Nothing that others send costs me my seat, unless my connection stalls.
 
 ## Other rules
 The game's `rules` and `help` pages (src/help.stet) give the rules of play. These are the rest.
@@ -20,11 +26,11 @@ The game's `rules` and `help` pages (src/help.stet) give the rules of play. Thes
 - A lee outweighs a bend, and bends from both sides cancel. Birds midway between islands always pick the same one.
 - `match` uses your own observation and this watch's shared clues, and nothing from earlier watches.
 - A sign can be shared once in a watch.
-- Posts go in order of boarding: long swell, stars, birds, cross swell. They rotate for each new voyage, which any member may begin.
+- Posts go in order of boarding: long swell, stars, birds, cross swell. The players trade them in rotation for each new voyage, which any member may begin.
 - A deckhand takes the post of someone who leaves, and can be asked at once. Someone who boards at sea votes at once, and gets a post in the next watch.
 - A vote can be changed until the canoe sails. A tie waits. From 90 seconds after a watch's first vote, any voter may `hurry`: the heading with the most votes is sailed, or theirs in a tie.
 - On the review's track, a square that was visited twice shows the later watch.
 - A canoe and its voyage are forgotten when the last member leaves.
 - Commands and names ignore case. A name has 1 to 20 ASCII letters or digits, and a line has at most 512 bytes. A refused line gets a reply that begins with `!`, and the connection stays open.
 - A player who falls 64 KB behind keeps their seat. They skip the lines that were waiting, and are told so.
-- A player is disconnected after an hour of silence, or if their connection is backed up and takes nothing for a minute.
+- A player is disconnected after an hour of silence, or if their connection stalls: it's backed up, and shows no progress for a minute.

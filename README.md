@@ -19,13 +19,13 @@ Each player connects with a line client, such as `nc 127.0.0.1 4040`, and joins 
     point K7
     steer NE
 
-`help` lists every command. A review has lines like these, with a `#` for each square that's still possible and a dash for each that a clue ruled out:
+`help` lists every command. A review has lines like these, with a `#` for each square that's still possible and a dash for each that a clue ruled out. A watch that begins with more than 16 squares has its bars scaled down, so go by the numbers:
 
     ########                  8  Watch 1 (a): sailed E, drifted E, to G10
     #####---             8 -> 5    bo: the Turtle star rises dead ahead
     ###--                5 -> 3    cy: birds make for land dead astern (to W)
 
-Start the server with `--seed 7` to get the same voyage every time. There are no accounts, and nothing is saved. Anyone who knows a canoe's name can take a free seat in it.
+Start the server with `--seed 7` to get the same voyage every time. There are no accounts, and nothing is saved. Anyone who knows a canoe's name can take a free seat in it, even at sea, and then vote and spend its shares.
 
 ## What's proved
 
@@ -43,7 +43,7 @@ Start the server with `--seed 7` to get the same voyage every time. There are no
 - A review exists exactly when the voyage is over.
 
 **Secrets** (src/privacy.stet)
-- From setting out until the voyage ends, all that's addressed to a player depends only on their own sign and on what the whole crew knows: the chart, the log, the posts, the votes, the commands given, and that they're still at sea. That covers boarding, leaving, every command of a crew, and their refusals.
+- From setting out until the voyage ends, all that's addressed to a player depends only on their own sign and on what the whole crew knows: the chart, the log, the posts, the votes, the commands given, and that they're still at sea. That covers `sail` itself, boarding, leaving, every command of a crew, and their refusals.
 - No player can share what another member of the crew senses.
 
 **Shares and votes** (mostly src/events.stet)
@@ -55,7 +55,9 @@ Start the server with `--seed 7` to get the same voyage every time. There are no
 
 - They cover calls that return. That nothing panics is only tested.
 - They end at observations, squares and marks, and don't say that the printed text is right.
-- The proof about secrets ends at the messages that a crew addresses to its players. It says nothing of delivering them or of timing. It also takes the currents to be unrelated to the chart, though one seed makes both: anyone who knows the seed, as with `--seed`, or can work it out from the chart, knows the voyage.
+- The proof about secrets ends at the messages that a crew addresses to its players. It says nothing of delivering them or of timing, and a quick reply to `sail` is a weak hint of a following current.
+- It also takes the currents to be unrelated to the chart, though one seed makes both, and anyone who knows the seed knows the voyage. A short `--seed`, such as a date, can be found from the chart in seconds. Without `--seed` there are 2^64 to try.
+- The proofs about votes take the player to be still aboard. That nobody else can get them disconnected is only tested, and a flood can still drop a very slow connection.
 
 ## What's checked as it runs
 
@@ -64,5 +66,6 @@ Each voyage is checked as it's invented, and thrown away unless it can be won. I
 ## What's only tested
 
 - **The printed text.** Tests on generated oceans and voyages read it back: every square of each sign's chart, with its legend; what's noticed, shared, logged and matched in each watch; and the review's track, bars, counts and ending, and every square of each watch's chart.
-- **Delivery.** Each connection gets just what its own crew addressed to it. Without `--seed`, voyages differ.
+- **Delivery.** Each connection gets just what its own crew addressed to it. A player who falls behind is told that lines were skipped, and plays on.
+- **Variety.** Without `--seed`, voyages differ. The current may flow any way, whatever the swells, and usually holds.
 - Reading commands, laying out islands, giving out seats and posts, that a deckhand answers, and slow, silent or racing players.

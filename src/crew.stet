@@ -109,7 +109,7 @@ fn Crew.set_out(edit self, seed: u64) -> List<Message> fails Refusal {
 }
 
 fn Crew.embark(edit self, take voyage: Voyage) -> List<Message> {
-  // Posts go by seat, so moving everyone along gives them a new sense for each voyage.
+  // Posts go by seat, so moving everyone along trades them among the crew for each voyage.
   if @voyage is not none { @members.push(@members.remove(0)) }
   @members = @members.map(member => Member { id: member.id, name: member.name })
 
