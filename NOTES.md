@@ -1,13 +1,7 @@
 # Notes
 
 ## Open questions about the spec
-- **May the crew talk freely at sea?** Free talk would undo the limit on sharing, so `say` works only ashore. At sea the crew can share, point at a square and vote. A crew that wants to can still get around the limit, by a code of `point`s, or by leaving and boarding again as `iseetheturtlestar`.
-- **Should the possible positions show during the voyage?** The spec has no position marker and shows them at the end, so keeping track is left to the crew.
-- **Is "we haven't landed yet" a clue?** Nobody shared it, so the review doesn't use it. A square beside the goal can stay possible while the voyage goes on.
-- **Should a crew be able to keep strangers out?** Anyone who knows a canoe's name can board, even at sea and on several connections. They can outvote a small crew, spend its shares on deckhands, or `sail` before the others have studied the review. The alternative is a password, or closing the canoe at sea.
-- **Should there be a limit on how fast a player sends?** There's none, so one player can bury the crew's screens in `say` or `point`. A long flood can still drop a connection that takes less than about 6 KB a second.
 - **Should my observation stay secret if I leave?** A deckhand takes my post and can be asked at once, for a share, even if my connection only dropped. The alternative is to leave the post empty until the next watch.
-- **Should a small crew get to read every sign?** Players only trade posts among themselves, so someone alone always reads the long swell, and two never read the birds. The alternative is to rotate through the deckhands' posts too.
 - **Should the chart show which way birds fly between two equally near islands?** `match` and the review know, but `chart birds` doesn't say. So the review can rule out a square that a crew working by hand would have kept.
 
 ## Rules that must always hold
@@ -21,12 +15,17 @@
 
 ## Other rules
 The game's `rules` and `help` pages (src/help.stet) give the rules of play. These are the rest.
+- Boarding stays open at sea, so that a late friend or a dropped player can get in. A canoe's name is its password, and the welcome and README.md say to choose one that strangers won't guess.
+- There's no talk at sea. A crew that invents a code only spoils its own game.
+- The possible positions show only after the voyage.
+- "We haven't landed yet" isn't a clue, so a square beside the goal can stay possible while the voyage goes on.
+- There's no limit on how fast a player sends.
 - The first watch is sailed toward the goal with no vote, and counts as one of the twelve. Landfall in the twelfth counts, but passing the goal partway through a watch doesn't.
 - A crew that knew the currents could always arrive within ten watches. The review doesn't use that fact.
 - A lee outweighs a bend, and bends from both sides cancel. Birds midway between islands always pick the same one.
 - `match` uses your own observation and this watch's shared clues, and nothing from earlier watches.
 - A sign can be shared once in a watch.
-- Posts go in order of boarding: long swell, stars, birds, cross swell. The players trade them in rotation for each new voyage, which any member may begin.
+- Posts go in order of boarding: long swell, stars, birds, cross swell. Players trade posts only among themselves, in rotation for each new voyage, which any member may begin.
 - A deckhand takes the post of someone who leaves, and can be asked at once. Someone who boards at sea votes at once, and gets a post in the next watch.
 - A vote can be changed until the canoe sails. A tie waits. From 90 seconds after a watch's first vote, any voter may `hurry`: the heading with the most votes is sailed, or theirs in a tie.
 - On the review's track, a square that was visited twice shows the later watch.
