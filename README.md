@@ -7,9 +7,9 @@ A cooperative navigation game for one to four players, inspired by Pacific wayfi
     stet build
     tmp/main --listen 127.0.0.1:4040
 
-Each player connects with a line client, such as `nc 127.0.0.1 4040`, and joins the same canoe. Deckhands take the spare posts, so you can also try it alone:
+Each player connects with a line client, such as `nc 127.0.0.1 4040`, and joins the same canoe. A canoe's name is its password, so choose one that strangers won't guess. Deckhands take the spare posts, so you can also try it alone:
 
-    join tern ann
+    join tern58kelp ann
     rules
     sail
     chart swell

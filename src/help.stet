@@ -4,6 +4,7 @@ pub const welcome = """
     ~~~ Reading the Swells ~~~
     Find an island together, in a canoe that nobody can see.
     Type: join CANOE NAME   (friends join the same canoe), or: rules, help
+    A canoe's name is its password, so choose one that strangers won't guess.
     """
 
 pub const commands = """

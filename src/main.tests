@@ -36,6 +36,12 @@ test "talk stays within a canoe" with scenarios {
   })
 }
 
+test "the welcome says to choose a canoe's name as a password" with scenarios {
+  with_server(() => {
+    expect receive("ann").contains("its password, so choose one that strangers won't guess.")
+  })
+}
+
 test "the rules and commands can be read before boarding" with scenarios {
   with_server(() => {
     _ = receive("ann")
