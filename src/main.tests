@@ -222,6 +222,83 @@ test "someone who boards at sea takes a free post in the next watch" with scenar
   })
 }
 
+const empty_post = "! That post is empty, so nobody reads it until the next watch.\n"
+const second_star = "the Paddle star rises on the starboard beam"
+
+// The ways to leave a canoe.
+type Exit = leave | quit | hang_up
+
+fn depart(player: Str, way: Exit) {
+  if way == :hang_up { close(player) } else { _ = send(player, way.name) }
+}
+
+test "a leaver's post is empty, and asking for their sign costs nothing" with scenarios {
+  way = each(Exit.all)
+  with_server(() => {
+    set_sail(["ann", "bo"])
+    depart("bo", way)
+    expect receive("ann") == "bo leaves the canoe.\n"
+    expect send("ann", "ask stars") == empty_post
+
+    seen = send("ann", "look")
+    expect seen.contains("10 shares left") and not seen.contains("ask stars")
+    expect seen.contains("  The post for the stars is empty until the next watch.\n")
+    expect send("ann", "ask birds")
+      == "Shared by a deckhand: birds make for land on the starboard quarter (to E). 9 shares left.\n"
+  })
+}
+
+test "a deckhand takes a leaver's post in the next watch" with scenarios {
+  way = each(Exit.all)
+  with_server(() => {
+    set_sail(["ann", "bo"])
+    depart("bo", way)
+    expect receive("ann") == "bo leaves the canoe.\n"
+    expect send("ann", "ask stars") == empty_post
+    expect send("ann", "steer n").contains("--- Watch 2:")
+    expect send("ann", "ask stars") == "Shared by a deckhand: {second_star}. 9 shares left.\n"
+  })
+}
+
+test "boarding again doesn't fill a leaver's post until the next watch" with scenarios {
+  with_server(() => {
+    set_sail(["ann", "bo"])
+    _ = send("bo", "leave\njoin tern bo")
+    _ = receive("ann")
+    expect send("bo", "share") == "! You'll have a post in the next watch.\n"
+    expect send("bo", "ask stars") == empty_post
+    expect send("ann", "ask stars") == empty_post
+    expect send("ann", "look").contains("10 shares left")
+
+    _ = send("ann", "steer n")
+    expect send("bo", "steer n").ends_with("You alone notice: {second_star}.\n")
+    heard = receive("ann")
+    expect heard.contains("  bo reads the stars.\n")
+    expect not heard.contains("star rises") and not heard.contains("empty")
+  })
+}
+
+test "a leaver's post is filled at once if their leaving completes the vote" with scenarios {
+  with_server(() => {
+    set_sail(["ann", "bo"])
+    _ = send("ann", "steer n")
+    _ = send("bo", "leave")
+    expect receive("ann").contains("--- Watch 2: we sailed N.")
+    expect send("ann", "ask stars") == "Shared by a deckhand: {second_star}. 9 shares left.\n"
+  })
+}
+
+test "a leaver's shared clue stays, and someone with no post empties none" with scenarios {
+  with_server(() => {
+    set_sail(["ann", "bo"])
+    _ = send("bo", "share\nleave")
+    _ = send("cy", "join tern cy\nleave")
+    _ = receive("ann")
+    expect send("ann", "log").ends_with("  bo: the Paddle star rises on the starboard quarter\n")
+    expect send("ann", "ask birds").ends_with("(to E). 8 shares left.\n")
+  })
+}
+
 test "an empty canoe's voyage is forgotten" with scenarios {
   with_server(() => {
     set_sail(["ann"])
