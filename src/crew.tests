@@ -43,6 +43,73 @@ test "whatever a crew does, nobody hears another's unshared observation" (
   }
 }
 
+// The moves that change who is aboard, what's been shared, or the watch.
+type Change = board_or_leave | share | ask(Sense) | vote | sail_on
+type Changes = List<(Seat, Change)> where it.size <= 40
+
+table move_for(change: Change) -> Move {
+  :board_or_leave => :board_or_leave
+  :share          => :act(:share)
+  :ask(sense)     => :act(:ask(sense))
+  :vote           => :act(:steer(:n))
+  :sail_on        => :all_steer(:n)
+}
+
+// The player who had each sign when the watch began. The rest are the deckhands'.
+type Owners = Map<Sense, Member>
+
+fn Crew.owners(self) -> Owners {
+  Map.of_pairs(@members.filter_map(member => (try member.post, member)))
+}
+
+test "whoever comes or goes, a sign belongs to one player or a deckhand for the whole watch" (
+  seed: u64,
+  last_seat: Seat,
+  changes: Changes,
+) {
+  var crew = Crew()
+  for seat in 0..=min(last_seat, 3) { _ = crew.join(PlayerId(seat), "p{seat}") }
+  _ = crew.set_out(seed)
+  var owners = crew.owners()
+  for (seat, change) in changes {
+    watch = crew.latest().log.size
+    messages = crew.play(seat, move_for(change), seed) catch _ { continue }
+    if not crew.is_at_sea() { continue }
+    if crew.latest().log.size != watch { owners = crew.owners() }
+    expect_secrets_kept(crew, owners, messages)
+    for member in crew.members { try_prying(crew, owners, member.id) }
+  }
+}
+
+// Tries each way to learn a sign, on a copy of the crew. Just the deckhands' can be asked for.
+fn try_prying(crew: Crew, owners: Owners, id: PlayerId) {
+  voyage = crew.at_sea()
+  for action in Sense.all.map(sense => Action.ask(sense)) + [:share, :look, :match_signs] {
+    var after = copy crew
+    messages = after.act(id, action, 0, Clock.monotonic()) catch _ { [] }
+    expect_secrets_kept(after, owners, messages)
+    if action is :ask(sense) {
+      is_news = voyage.watch().clues.all(clue => clue.sense != sense)
+      expect (after != crew) == (not owners.has(sense) and is_news and voyage.shares_left() > 0)
+    }
+
+    if action == :look {
+      expect Sense.all.filter(sense => messages[0].text.contains("ask {sense.word}"))
+        == Sense.all.filter(sense => not owners.has(sense))
+    }
+  }
+}
+
+fn expect_secrets_kept(crew: Crew, owners: Owners, messages: [Message]) {
+  voyage = crew.at_sea()
+  for sense, owner in owners {
+    expect voyage.watch().clues.all(clue => clue.sense != sense or clue.teller == owner.name)
+    secret = words.observation(sense, voyage.observe(sense), voyage.watch().heading)
+    if words.log(voyage.log).contains(secret) { continue }
+    expect messages.all(message => message.to == owner.id or not message.text.contains(secret))
+  }
+}
+
 fn lone_sailor(current: Point) -> Crew {
   Crew {
     members: [Member { id: PlayerId(0), name: "ann", post: :long_swell }],
