@@ -1,14 +1,13 @@
 # Notes
 
 ## Open questions about the spec
-- **Should my observation stay secret if I leave?** A deckhand takes my post and can be asked at once, for a share, even if my connection only dropped. The alternative is to leave the post empty until the next watch.
 - **Should the chart show which way birds fly between two equally near islands?** `match` and the review know, but `chart birds` doesn't say. So the review can rule out a square that a crew working by hand would have kept.
 
 ## Rules that must always hold
 1. What I sense is true: it follows from the canoe's place and heading, and an island between me and a swell blocks it.
 2. The possible positions always include the place where we really were.
 3. The review narrows our position only by the clues that we shared.
-4. Nobody sees the canoe before the voyage ends, and nobody hears my observation unless I share it or leave.
+4. Nobody sees the canoe before the voyage ends, and nobody hears my observation unless I share it, even after I leave.
 5. We never share more observations than the limit, and a refused share costs nothing.
 6. Every voyage can be won, and a crewmate who leaves or falls silent can't strand the rest.
 7. Nothing that others send costs me my seat, unless my connection stalls.
@@ -26,7 +25,8 @@ The game's `rules` and `help` pages (src/help.stet) give the rules of play. Thes
 - `match` uses your own observation and this watch's shared clues, and nothing from earlier watches.
 - A sign can be shared once in a watch.
 - Posts go in order of boarding: long swell, stars, birds, cross swell. Players trade posts only among themselves, in rotation for each new voyage, which any member may begin.
-- A deckhand takes the post of someone who leaves, and can be asked at once. Someone who boards at sea votes at once, and gets a post in the next watch.
+- When a player with a post leaves at sea, by `leave`, `quit` or a lost connection, that post is empty for the rest of the watch, even if they board again. `look` shows it as empty, and `ask` for it is refused. A clue that they'd shared stays. A player or a deckhand takes the post in the next watch or voyage, which is at once if the leaving completes the vote.
+- Someone who boards at sea votes at once, and gets a post in the next watch.
 - A vote can be changed until the canoe sails. A tie waits. From 90 seconds after a watch's first vote, any voter may `hurry`: the heading with the most votes is sailed, or theirs in a tie.
 - On the review's track, a square that was visited twice shows the later watch.
 - A canoe and its voyage are forgotten when the last member leaves.

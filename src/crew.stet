@@ -24,7 +24,8 @@ data Member { id: PlayerId, name: Name, post: Sense? = none, vote: Point? = none
 
 pub type Crew {
   members: List<Member> = [],
-  voyage: Voyage? = none,  // The one under way, or else the last one.
+  empty_posts: List<Sense> = [],  // Their players left in this watch, and took what they sensed.
+  voyage: Voyage? = none,         // The one under way, or else the last one.
   first_vote_at: MonotonicTime? = none,
 }
   // No two members have the same post.
@@ -63,6 +64,7 @@ pub fn Crew.join(edit self, id: PlayerId, name: Name) -> List<Message> fails Ref
 
 pub fn Crew.leave(edit self, id: PlayerId) -> List<Message> {
   member = @members.remove(@seat_of(id))
+  if member.post is some(sense) { @empty_posts.push(sense) }
   to_all(@members, words.leaves(member.name)) + @sail_if_agreed()
 }
 
@@ -88,7 +90,7 @@ pub fn Crew.act(
     :point(square) => @point(member, square)
     :steer(heading) => @vote(member, heading, now)
     :hurry => @hurry(member, now)
-    :look => to_one(id, "{briefing(@at_sea(), member)}\n{roll_call(@members)}")
+    :look => to_one(id, "{briefing(@at_sea(), member)}\n{roll_call(@members, @empty_posts)}")
     :chart(none) => to_one(id, chart.islands(@latest().sea))
     :chart(some(sense)) => to_one(id, chart.signs(@latest().sea, sense))
     :match_signs => to_one(id, match_signs(@at_sea(), member))
@@ -122,6 +124,7 @@ fn Crew.embark(edit self, take voyage: Voyage) -> List<Message> {
 fn Crew.begin_watch(edit self) -> List<Message> {
   (members, announcement) = give_out_posts(@members)
   @members = members
+  @empty_posts = []
   announcement + @briefings()
 }
 
@@ -139,7 +142,7 @@ fn give_out_posts(take members: List<Member>) -> (List<Member>, List<Message>) {
     member.post = sense
   }
 
-  announcement = to_all(members, roll_call(members))
+  announcement = to_all(members, roll_call(members, []))
   (members, announcement)
 }
 
@@ -148,10 +151,11 @@ fn Crew.share(edit self, member: Member) -> List<Message> fails Refusal {
   @announce(member.name, member.post else fail Refusal.no_post)
 }
 
-// Deckhands keep the posts that no player has, and speak only when asked.
+// Deckhands keep the posts that no player has had in this watch, and speak only when asked.
 fn Crew.ask_deckhand(edit self, sense: Sense) -> List<Message> fails Refusal {
   if not @is_at_sea() { fail Refusal.not_at_sea }
   if keeper_of(@members, sense) is not none { fail Refusal.not_a_deckhand }
+  if @empty_posts.has(sense) { fail Refusal.empty_post }
   @announce("a deckhand", sense)
 }
 
@@ -270,6 +274,7 @@ spec fn sails_on(before: Crew, after: Crew, heading: Point, messages: [Message])
     and if after.is_at_sea() {
       after.briefings() returns _
         and after.members == members
+        and after.empty_posts.is_empty()
         and messages == announcement + after.briefings()
     }
 }
@@ -309,7 +314,7 @@ fn match_signs(voyage: Voyage, member: Member) -> Text fails Refusal {
   "{drawing}\no marks every square, near or far, that fits:{signs}"
 }
 
-fn roll_call(members: [Member]) -> Text {
+fn roll_call(members: [Member], empty_posts: [Sense]) -> Text {
   var lines = members.map(member => {
     post = if member.post is some(sense) { "reads {sense.title}" } else { "has just boarded" }
     vote = if member.vote is some(heading) { ", and would steer {heading.label()}" } else { "" }
@@ -317,7 +322,9 @@ fn roll_call(members: [Member]) -> Text {
   })
 
   for sense in Sense.all {
-    if keeper_of(members, sense) is none {
+    if empty_posts.has(sense) {
+      lines.push("  The post for {sense.title} is empty until the next watch.")
+    } else if keeper_of(members, sense) is none {
       lines.push("  A deckhand reads {sense.title}: ask {sense.word}")
     }
   }

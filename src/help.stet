@@ -45,7 +45,8 @@ pub const rules = """
       straight out to the side, and the quarter is behind that.
     THE CREW  You have 10 shares among you for the whole voyage, so save them for
       signs that matter. Pointing and voting are free. When all have voted, the
-      heading with the most votes is sailed.
+      heading with the most votes is sailed. If you leave at sea, nobody reads
+      your sign until the next watch.
     ADVICE  Compare where a sign puts you with where you steered: the difference is
       the current. If you're lost, aim for the goal's lee or its birds.
     """

@@ -299,6 +299,37 @@ test "a leaver's shared clue stays, and someone with no post empties none" with 
   })
 }
 
+test "a post that's left in the last watch, or ashore, is filled in the next voyage"
+    with scenarios {
+  is_ashore = each(false, true)
+  with_server(() => {
+    set_sail(["ann", "bo"])
+    for _ in 0..if is_ashore { 11 } else { 10 } {
+      for player in ["ann", "bo"] { _ = send(player, "steer n") }
+    }
+
+    _ = send("bo", "leave")
+    expect send("ann", "steer n").contains("The voyage is over.")
+    expect send("ann", "sail").contains("  A deckhand reads the stars: ask stars\n")
+    expect send("ann", "ask stars").starts_with("Shared by a deckhand: the Paddle star")
+  })
+}
+
+test "asking just as a player leaves doesn't get their sign" with scenarios {
+  way = each(Exit.all)
+  with_server(() => {
+    set_sail(["ann", "bo", "cy"])
+    simulate(only: [], () => {
+      _ = tasks.map(["ann", "bo", "cy"], name => {
+        if name == "bo" { depart(name, way) } else { expect send(name, "ask stars").contains("! ") }
+      })
+    })
+
+    expect send("ann", "look").contains("10 shares left")
+    expect send("ann", "ask stars") == empty_post
+  })
+}
+
 test "an empty canoe's voyage is forgotten" with scenarios {
   with_server(() => {
     set_sail(["ann"])

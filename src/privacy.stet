@@ -80,6 +80,7 @@ spec fn look_alike(a: Crew, b: Crew, viewer: PlayerId) -> Bool {
 // The whole crew knows the posts, the votes, the chart and the log.
 spec fn know_alike(a: Crew, b: Crew) -> Bool {
   a.members == b.members
+    and a.empty_posts == b.empty_posts
     and a.first_vote_at == b.first_vote_at
     and a.voyage is some(one)
     and b.voyage is some(other)
@@ -97,13 +98,17 @@ spec fn sense_alike(a: Crew, b: Crew, sense: Sense) -> Bool {
   a.voyage is some(one) and b.voyage is some(other) and one.observe(sense) == other.observe(sense)
 }
 
-// While shares are left, a player may give away their own sign, or one that no player reads.
+// While shares are left, a player may give away their own sign, or a deckhand's.
 spec fn Crew.may_share(self, actor: PlayerId, event: Event, sense: Sense) -> Bool {
   @voyage is some(voyage) and voyage.log.sum(watch => watch.clues.size) < 10 and match event {
     :act(:share, _, _) => any member in @members { member.id == actor and member.post == sense }
-    :act(:ask(asked), _, _) => asked == sense and every member in @members { member.post != sense }
+    :act(:ask(asked), _, _) => asked == sense and @is_deckhands(sense)
     else => false
   }
+}
+
+spec fn Crew.is_deckhands(self, sense: Sense) -> Bool {
+  not @empty_posts.has(sense) and every member in @members { member.post != sense }
 }
 
 // A refusal can give a secret away too.

@@ -11,7 +11,13 @@ proof fn leaving_is_safe(a: Crew, b: Crew, viewer: PlayerId, actor: PlayerId) {
   seat = a.members.find_where(member => member.id == actor) else return
   members = a.members.without(seat)
   news = to_all(members, words.leaves(a.members[seat].name))
-  (one, other) = (Crew { ..a, members }, Crew { ..b, members })
+  empty_posts = if a.members[seat].post is some(sense) {
+    a.empty_posts + [sense]
+  } else {
+    a.empty_posts
+  }
+
+  (one, other) = (Crew { ..a, members, empty_posts }, Crew { ..b, members, empty_posts })
   prove follows(one, news, count_votes(members), first)
   prove follows(other, news, count_votes(members), second)
   tally_is_safe(one, other, viewer, news, count_votes(members), first, second)

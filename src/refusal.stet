@@ -19,6 +19,7 @@ pub table Refusal  | message: Str {
   bad_square       | "Name a square from A1 to Z18, as in: point K7"
   no_post          | "You'll have a post in the next watch."
   not_a_deckhand   | "A player reads that sign, and only they can tell it, with: share"
+  empty_post       | "That post is empty, so nobody reads it until the next watch."
   nothing_to_match | "You have no signs to go by in this watch."
   still_at_sea     | "The review comes when the voyage ends."
   bad_watch        | "Name one of the voyage's watches, as in: review 3"
