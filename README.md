@@ -45,6 +45,7 @@ Start the server with `--seed 7` to get the same voyage every time. There are no
 **Secrets** (src/privacy.stet)
 - From setting out until the voyage ends, all that's addressed to a player depends only on their own sign and on what the whole crew knows: the chart, the log, the posts, the votes, the commands given, and that they're still at sea. That covers `sail` itself, boarding, leaving, every command of a crew, and their refusals.
 - No player can share what another member of the crew senses.
+- That holds for those who have left, too. Within a watch, no sign passes to a deckhand or to another player, whoever leaves or boards, and `ask` can give away only a deckhand's sign.
 
 **Shares and votes** (mostly src/events.stet)
 - A voyage has at most ten shares. At sea, a player with a post is refused a share exactly when there are none left, or that sign has been shared in this watch. No refusal changes the crew or its voyage.
@@ -68,4 +69,4 @@ Each voyage is checked as it's invented, and thrown away unless it can be won. I
 - **The printed text.** Tests on generated oceans and voyages read it back: every square of each sign's chart, with its legend; what's noticed, shared, logged and matched in each watch; and the review's track, bars, counts and ending, and every square of each watch's chart.
 - **Delivery.** Each connection gets just what its own crew addressed to it. A player who falls behind is told that lines were skipped, and plays on.
 - **Variety.** Without `--seed`, voyages differ. The current may flow any way, whatever the swells, and usually holds.
-- Reading commands, laying out islands, giving out seats and posts, that a deckhand answers, and slow, silent or racing players.
+- Reading commands, laying out islands, giving out seats and posts, that a deckhand answers, that a lost connection counts as leaving, and slow, silent or racing players.

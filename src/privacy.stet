@@ -35,7 +35,18 @@ spec fn leaks_nothing(before: Crew, first: Effect, second: Effect, viewer: Playe
     or (look_alike(a, b, viewer) and read_alike(first.reply, second.reply, viewer))
 }
 
-// The same goes for setting out on any two voyages with the same chart and log.
+// Who may learn a sign is settled when a watch begins. Whoever leaves or boards, it never passes
+// to a deckhand or to another player, so the proof above covers those who have left too.
+pub proof fn no_sign_changes_hands(crew: Crew, actor: PlayerId, event: Event, sense: Sense) {
+  require crew.is_at_sea()
+  claim if effect(crew, actor, event) returns done and not done.crew.has_sailed_since(crew) {
+    done.crew.is_deckhands(sense) == crew.is_deckhands(sense) and every player: PlayerId {
+      if done.crew.has_post(player, sense) { crew.has_post(player, sense) }
+    }
+  }
+}
+
+// Nothing leaks in setting out either, on any two voyages with the same chart and log.
 pub fn setting_out_leaks_nothing(
   crew: Crew,
   one: Voyage,
@@ -101,10 +112,14 @@ spec fn sense_alike(a: Crew, b: Crew, sense: Sense) -> Bool {
 // While shares are left, a player may give away their own sign, or a deckhand's.
 spec fn Crew.may_share(self, actor: PlayerId, event: Event, sense: Sense) -> Bool {
   @voyage is some(voyage) and voyage.log.sum(watch => watch.clues.size) < 10 and match event {
-    :act(:share, _, _) => any member in @members { member.id == actor and member.post == sense }
+    :act(:share, _, _) => @has_post(actor, sense)
     :act(:ask(asked), _, _) => asked == sense and @is_deckhands(sense)
     else => false
   }
+}
+
+spec fn Crew.has_post(self, player: PlayerId, sense: Sense) -> Bool {
+  any member in @members { member.id == player and member.post == sense }
 }
 
 spec fn Crew.is_deckhands(self, sense: Sense) -> Bool {
