@@ -2,10 +2,13 @@
 import server/scenarios { checkpoint, close, send_sigterm, wait, write_bytes }
 import ./command { Name }
 import ./crew { Crew, Message, PlayerId }
+import ./fixtures { at, mark_at }
 import ./refusal { Refusal }
 
-fn with_server(scenario: fn()) {
-  scenarios.run(main, settings: ["--listen", "127.0.0.1:8090", "--seed", "7"], scenario)
+fn with_server(scenario: fn()) { with_seed("7", scenario) }
+
+fn with_seed(seed: Str, scenario: fn()) {
+  scenarios.run(main, settings: ["--listen", "127.0.0.1:8090", "--seed", seed], scenario)
 }
 
 // Sends a line on the player's connection, and returns what arrives within a second.
@@ -350,6 +353,36 @@ test "a shared observation reaches the crew and the log" with scenarios {
     expect send("ann", "match").contains("  bo: {noticed}\n  ann: the long swell")
     expect send("ann", "point k7") == "ann thinks we're near K7.\n"
     expect receive("bo") == "ann thinks we're near K7.\n"
+  })
+}
+
+test "between two islands, birds make for the northern one" with scenarios {
+  with_server(() => {
+    set_sail(["ann"])
+    _ = send("ann", "steer n\nsteer ne")  // This leads to T12, three squares from W9 and V15.
+    expect send("ann", "ask birds").contains(": birds make for land dead ahead (to NE).")
+    expect mark_at(send("ann", "match").lines(), at("T12")) == "o"
+  })
+}
+
+test "between two islands in one row, birds make for the western one" with scenarios {
+  with_seed("28", () => {
+    set_sail(["ann"])
+    _ = send("ann", "steer e")  // This leads to R8, between P8 and T8.
+    expect send("ann", "ask birds").contains(": birds make for land dead astern (to W).")
+    expect send("ann", "steer n\n".repeat(10)).contains("The voyage is over.")
+    expect mark_at(send("ann", "review 2").lines(), at("R8")) == "@"
+  })
+}
+
+test "the rules and the birds' chart both say which island birds pick" with scenarios {
+  line = each("rules", "chart birds")
+  with_server(() => {
+    set_sail(["ann"])
+    page = send("ann", line).words().list().join(" ")
+    expect page.contains(
+      "Among equally near islands, they make for the northernmost, and among those the westernmost."
+    )
   })
 }
 
