@@ -37,9 +37,13 @@ test "every chart shows each island in its own square, and no others" (seed: u64
   for text in Sense.all.map(sense => signs(sea, sense)) + [islands(sea)] {
     lines = text.lines()
     expect cell(lines, sea.home)[1] == 'H' and cell(lines, sea.goal)[1] == 'G'
-    land = grid.squares.filter(square => cell(lines, square)[1] is 'H' | 'G' | '#')
-    expect Set.of(land) == Set.of(sea.islands)
+    expect Set.of(charted_land(lines)) == Set.of(sea.islands)
   }
+}
+
+// The islands come in reading order, from north to south and then from west to east.
+fn charted_land(lines: [Str]) -> List<Square> {
+  grid.squares.filter(square => cell(lines, square)[1] is 'H' | 'G' | '#')
 }
 
 test "each sign's chart agrees, in every square, with what a player is told there" (
@@ -60,21 +64,22 @@ fn expect_true_charts(sea: Ocean, heading: Point) {
   for sense in Sense.all {
     text = signs(sea, sense)
     lines = text.lines()
+    land = charted_land(lines)
     for square in grid.squares {
       told = words.observation(sense, senses.observe(sea, sense, square, heading), heading)
-      (start, end) = foretell(lines, sense, square)
+      (start, end) = foretell(lines, land, sense, square)
       expect told.starts_with(start) and told.ends_with(end)
     }
   }
 }
 
 // How an observation in this square should start and end, going only by the chart and its legend.
-fn foretell(lines: [Str], sense: Sense, square: Square) -> (Text, Text) {
+fn foretell(lines: [Str], land: [Square], sense: Sense, square: Square) -> (Text, Text) {
   mark = mark_at(lines, square)
   legend = lines[19]
   match (sense, mark[..]) {
     (:star, "") => ("the {lines[square.row + 1][57..]} star rises", "")
-    (:birds, "v") => ("birds make for land", "")
+    (:birds, "v") => ("birds make for land", "(to {flight_from(square, land)})")
     (:birds, "") if cell(lines, square) == " ." => ("there are no birds", "")
     (:birds, "") => ("birds are nesting", "")
     (_, "=") => ("{sense.title} is gone", "")
@@ -82,6 +87,18 @@ fn foretell(lines: [Str], sense: Sense, square: Square) -> (Text, Text) {
     (_, "") => ("{sense.title} runs true", source_in(legend, ". {sense.title}"))
     else => panic("no legend has this mark")
   }
+}
+
+// Works as a player would, by counting outward and then laying a compass rose on the chart.
+fn flight_from(square: Square, land: [Square]) -> Str {
+  for steps in 1..=3 {
+    island = land.first_where(each => each.distance(square) == steps) else continue
+    degrees = F64(island.column - square.column).atan2(F64(square.row - island.row)).to_degrees()
+    eighths = (degrees / 45.0).round().to_int() else panic("an angle is finite")
+    return ["N", "NE", "E", "SE", "S", "SW", "W", "NW"][eighths.floor_mod(8)]
+  }
+
+  panic("birds are charted only near land")
 }
 
 fn source_in(legend: Str, key: Str) -> Text {

@@ -75,9 +75,9 @@ pub fn observe(sea: Ocean, sense: Sense, place: Square, heading: Point) -> Obser
 
   // Birds fly to the nearest island, so following them never leads away from it.
   claim if result is :birds_flying(side) {
-    any i in 0..sea.islands.size {
-      is_first_nearest(sea.islands, i, place)
-        and place.is_best_bearing(side.point(heading), sea.islands[i])
+    any island in sea.islands {
+      draws_the_birds(sea.islands, island, place)
+        and place.is_best_bearing(side.point(heading), island)
     }
   }
 
@@ -87,6 +87,19 @@ pub fn observe(sea: Ocean, sense: Sense, place: Square, heading: Point) -> Obser
     :star => :rising(star_over(place.row), Point.e.side(heading))
     :birds => watch_birds(sea.islands, place, heading)
   }
+}
+
+// No sign depends on anything that the chart doesn't show, such as the order of the islands.
+pub proof fn signs_follow_from_the_chart(
+  a: Ocean,
+  b: Ocean,
+  sense: Sense,
+  place: Square,
+  heading: Point,
+) {
+  require every square: Square { a.islands.has(square) == b.islands.has(square) }
+  require a.long_swell_from == b.long_swell_from and a.cross_swell_from == b.cross_swell_from
+  claim observe(a, sense, place, heading) == observe(b, sense, place, heading)
 }
 
 // Whether five steps or fewer, straight into the swell, would reach an island.
@@ -124,11 +137,13 @@ spec fn is_flanked(sea: Ocean, place: Square, from: Point, side: Turn) -> Bool {
   }
 }
 
-// Of several islands that are equally near, birds always pick the first.
-spec fn is_first_nearest(islands: [Square], chosen: Int, place: Square) -> Bool {
-  0 <= chosen < islands.size and every i, island in islands {
-    gap = island.distance(place) - islands[chosen].distance(place)
-    gap > 0 or (gap == 0 and i >= chosen)
+// No island is nearer. Of those that are as near, none is farther north, or due west.
+spec fn draws_the_birds(islands: [Square], chosen: Square, place: Square) -> Bool {
+  every island in islands {
+    gap = island.distance(place) - chosen.distance(place)
+    is_north = island.row < chosen.row
+    is_due_west = island.row == chosen.row and island.column < chosen.column
+    gap > 0 or (gap == 0 and not is_north and not is_due_west)
   }
 }
 
