@@ -1,7 +1,7 @@
 # Notes
 
 ## Open questions about the spec
-- **Should the chart show which way birds fly between two equally near islands?** `match` and the review know, but `chart birds` doesn't say. So the review can rule out a square that a crew working by hand would have kept.
+None.
 
 ## Rules that must always hold
 1. What I sense is true: it follows from the canoe's place and heading, and an island between me and a swell blocks it.
@@ -11,6 +11,7 @@
 5. We never share more observations than the limit, and a refused share costs nothing.
 6. Every voyage can be won, and a crewmate who leaves or falls silent can't strand the rest.
 7. Nothing that others send costs me my seat, unless my connection stalls.
+8. Given a square and a heading, I can work out every sign from the chart and the rules.
 
 ## Other rules
 The game's `rules` and `help` pages (src/help.stet) give the rules of play. These are the rest.
@@ -21,7 +22,7 @@ The game's `rules` and `help` pages (src/help.stet) give the rules of play. Thes
 - There's no limit on how fast a player sends.
 - The first watch is sailed toward the goal with no vote, and counts as one of the twelve. Landfall in the twelfth counts, but passing the goal partway through a watch doesn't.
 - A crew that knew the currents could always arrive within ten watches. The review doesn't use that fact.
-- A lee outweighs a bend, and bends from both sides cancel. Birds midway between islands always pick the same one.
+- A lee outweighs a bend, and bends from both sides cancel.
 - `match` uses your own observation and this watch's shared clues, and nothing from earlier watches.
 - A sign can be shared once in a watch.
 - Posts go in order of boarding: long swell, stars, birds, cross swell. Players trade posts only among themselves, in rotation for each new voyage, which any member may begin.

@@ -33,7 +33,8 @@ Start the server with `--seed 7` to get the same voyage every time. There are no
 - Each observation, and each clue in the log, is worked out from the true place and heading of its watch.
 - A swell is blocked exactly when an island lies within five squares straight up it. Otherwise it bends one point, in toward the lee, exactly when there's a lee on just one side. An open swell comes from its charted direction.
 - Each band of three rows has its own star, which rises in the east.
-- There are birds exactly when land is within three squares. They nest on an island, and elsewhere fly on the compass point that leads most directly to the nearest one.
+- There are birds exactly when land is within three squares. They nest on an island, and elsewhere fly on the compass point that leads most directly to the nearest one. Among equally near islands, that's the northernmost, and among those the westernmost.
+- A sign depends only on the square, the heading, where the islands are and where the swells come from.
 - The mark that a sign's chart picks for a square agrees with what's sensed there, on any heading.
 
 **The voyage and its review**
@@ -66,7 +67,7 @@ Each voyage is checked as it's invented, and thrown away unless it can be won. I
 
 ## What's only tested
 
-- **The printed text.** Tests on generated oceans and voyages read it back: every square of each sign's chart, with its legend; what's noticed, shared, logged and matched in each watch; and the review's track, bars, counts and ending, and every square of each watch's chart.
+- **The printed text.** Tests on generated oceans and voyages read it back: every square of each sign's chart, with its legend, and which way the birds fly from it; what's noticed, shared, logged and matched in each watch; and the review's track, bars, counts and ending, and every square of each watch's chart.
 - **Delivery.** Each connection gets just what its own crew addressed to it. A player who falls behind is told that lines were skipped, and plays on.
 - **Variety.** Without `--seed`, voyages differ. The current may flow any way, whatever the swells, and usually holds.
 - Reading commands, laying out islands, giving out seats and posts, that a deckhand answers, that a lost connection counts as leaving, and slow, silent or racing players.

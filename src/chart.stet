@@ -47,12 +47,18 @@ pub fn signs(sea: Ocean, sense: Sense) -> Text {
   legend = match sense {
     :long_swell => swell_legend(sense, sea.long_swell_from)
     :cross_swell => swell_legend(sense, sea.cross_swell_from)
-    :birds => "v birds, flying toward the nearest island"
+    :birds => birds_legend
     :star => "Each star is seen from the three rows that bear its name."
   }
 
   "{draw(sea, square => sign_symbol(sea, sense, square))}\n{legend}"
 }
+
+const birds_legend = """
+    v birds, flying toward the nearest island
+    Among equally near islands, they make for the northernmost, and among those
+    the westernmost. Diagonal steps count as 1, and H and G are islands too.
+    """
 
 fn swell_legend(sense: Sense, from: Point) -> Text {
   bends = "< bent, from {from.turned(:left).label()}   > bent, from {from.turned(:right).label()}"

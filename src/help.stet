@@ -40,7 +40,10 @@ pub const rules = """
       swell, cross  An island blocks a swell for 5 squares behind it, and bends it
                     on either side of that lee. See: chart swell, chart cross
       stars         Each band of 3 rows has its own star, rising in the east.
-      birds         Within 3 squares of land, they fly toward the nearest island.
+      birds         Within 3 squares of land, they fly toward the nearest island,
+                    on the compass point that leads most directly to it. Among
+                    equally near islands, they make for the northernmost, and
+                    among those the westernmost. On an island, they nest.
       The bow is the front, port is left and starboard is right. The beam is
       straight out to the side, and the quarter is behind that.
     THE CREW  You have 10 shares among you for the whole voyage, so save them for

@@ -169,7 +169,8 @@ fn is_upswell(island: Square, place: Square, from: Point, lane: Int) -> Bool {
 pub fn star_over(row: Row) -> Star { Star.all[row / rows_per_star] }
 
 fn watch_birds(islands: [Square], place: Square, heading: Point) -> Observation {
-  nearest = islands.min_by(island => island.distance(place)) else return :no_birds
+  nearest = islands.min_by(island => (island.distance(place), island.row, island.column))
+    else return :no_birds
   if nearest.distance(place) > bird_range { return :no_birds }
   if nearest == place { return :birds_nesting }
   :birds_flying(place.bearing_to(nearest).side(heading))

@@ -53,6 +53,17 @@ test "birds fly toward the nearest island within three squares" {
   expect heading_east(:birds, "J10") == :birds_nesting
 }
 
+test "birds pick the northernmost of the nearest islands, and then the westernmost" {
+  (chosen, other, flight) = each(
+    ("P6", "J12", Point.ne),  // North outweighs west.
+    ("J12", "P12", Point.sw),
+    ("P6", "M12", Point.ne),  // A diagonal step counts as one.
+    ("O11", "M6", Point.se),  // Nearness outweighs north.
+  )
+  islands = each([at(chosen), at(other)], [at(other), at(chosen)])
+  expect watch_birds(islands, at("M9"), heading: flight) == :birds_flying(:ahead)
+}
+
 test "birds close in on an island from all sides" {
   rows = List.filled_by(7, south => {
     List
