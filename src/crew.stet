@@ -90,7 +90,7 @@ pub fn Crew.act(
     :point(square) => @point(member, square)
     :steer(heading) => @vote(member, heading, now)
     :hurry => @hurry(member, now)
-    :look => to_one(id, "{briefing(@at_sea(), member)}\n{roll_call(@members, @empty_posts)}")
+    :look => to_one(id, @look(member))
     :chart(none) => to_one(id, chart.islands(@latest().sea))
     :chart(some(sense)) => to_one(id, chart.signs(@latest().sea, sense))
     :match_signs => to_one(id, match_signs(@at_sea(), member))
@@ -166,8 +166,10 @@ fn Crew.announce(edit self, teller: Str, sense: Sense) -> List<Message> fails Re
   to_all(@members, "Shared by {words.clue(clue, voyage.watch().heading)}. {shares} left.")
 }
 
-fn Crew.point(self, member: Member, square: Square) -> List<Message> fails Refusal {
+fn Crew.point(edit self, member: Member, square: Square) -> List<Message> fails Refusal {
   if not @is_at_sea() { fail Refusal.not_at_sea }
+  edit voyage = @voyage else panic("the crew is at sea")
+  if member.post is not none { voyage.mark(member.name, square) }
   to_all(@members, "{member.name} thinks we're near {square.label()}.")
 }
 
@@ -295,6 +297,12 @@ fn briefing(voyage: Voyage, member: Member) -> Text {
 
   title = "Watch {voyage.log.size}: we sailed {heading.label()}"
   "--- {title}. Water for {water}, {shares} left. ---\n{sensed}"
+}
+
+fn Crew.look(self, member: Member) -> Text fails Refusal {
+  voyage = @at_sea()
+  marks = voyage.watch().marks.map(mark => "\n  {words.mark(mark)}").join("")
+  "{briefing(voyage, member)}\n{roll_call(@members, @empty_posts)}{marks}"
 }
 
 // This only reads the chart for a member. Carrying the position between watches is their job.

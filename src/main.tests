@@ -356,6 +356,66 @@ test "a shared observation reaches the crew and the log" with scenarios {
   })
 }
 
+fn all_steer(players: [Str], heading: Str) {
+  for player in players { _ = send(player, "steer {heading}") }
+  for player in players { _ = receive(player) }
+}
+
+// Each sends a line in turn, and then has nothing left to read.
+fn take_turns(turns: [(Str, Str)]) {
+  for (player, line) in turns { _ = send(player, line) }
+  for (player, _) in turns { _ = receive(player) }
+}
+
+fn marks_in(text: Str) -> List<Text> {
+  text.lines().filter(line => line.contains(" pointed at ")).map(line => copy line.trim())
+}
+
+test "pointing again moves a mark, which keeps its place in the list" with scenarios {
+  with_server(() => {
+    set_sail(["ann", "bo"])
+    take_turns([("bo", "point t14"), ("ann", "point u12"), ("bo", "point s14")])
+    marks: List<Text> = ["bo pointed at S14", "ann pointed at U12"]
+    for player in ["ann", "bo"] {
+      expect marks_in(send(player, "look")) == marks and marks_in(send(player, "log")) == marks
+    }
+
+    all_steer(["ann", "bo"], "n")
+    take_turns([("ann", "point r13")])
+    expect marks_in(send("ann", "look")) == ["ann pointed at R13"]
+    expect marks_in(send("ann", "log")) == marks + ["ann pointed at R13"]
+    expect send("ann", "look").contains("10 shares left")
+  })
+}
+
+test "a leaver's mark stays, and someone with no post can't make or move one" with scenarios {
+  way = each(Exit.all)
+  with_server(() => {
+    set_sail(["ann", "bo"])
+    _ = send("bo", "point s14")
+    depart("bo", way)
+    expect marks_in(send("other", "join tern bo")) == ["bo pointed at S14"]
+    expect send("other", "point r13") == "bo thinks we're near R13.\n"
+    expect send("cy", "join tern cy\npoint r13").ends_with("cy thinks we're near R13.\n")
+    expect marks_in(send("ann", "log")) == ["bo pointed at S14"]
+  })
+}
+
+test "players who point at once get one mark each, in the order announced" with scenarios {
+  with_server(() => {
+    players = ["ann", "bo", "cy"]
+    set_sail(players)
+    replies =
+      simulate(only: [], () => { tasks.map(players, name => send(name, "point a1\npoint k7")) })
+
+    firsts = (replies[0] + receive("ann")).lines().filter_map(line => {
+      "{try line.strip_suffix(" thinks we're near A1.")} pointed at K7"
+    })
+
+    expect firsts.size == 3 and marks_in(send("ann", "log")) == firsts
+  })
+}
+
 test "between two islands, birds make for the northern one" with scenarios {
   with_server(() => {
     set_sail(["ann"])

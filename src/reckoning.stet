@@ -8,8 +8,11 @@ import ./senses { Observation, Sense }
 // An observation that was shared.
 pub data Clue { teller: Text, sense: Sense, observation: Observation }
 
-// An entry in the log: the heading that was sailed, and the clues from where that led.
-pub data Watch { heading: Point, clues: List<Clue> = [] }
+// A player's guess at where the canoe is. It may be wrong, so it never counts as a clue.
+pub data Mark { name: Text, square: Square }
+
+// An entry in the log: the heading that was sailed, and the clues and marks from where that led.
+pub data Watch { heading: Point, clues: List<Clue> = [], marks: List<Mark> = [] }
 
 // Whether some run of currents explains the whole log, and ends with this canoe.
 pub spec fn could_be(sea: Ocean, log: [Watch], canoe: Canoe) -> Bool {

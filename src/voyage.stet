@@ -3,7 +3,7 @@ import random { Rng }
 import ./compass { Point, Turn }
 import ./grid { Square }
 import ./ocean { Ocean }
-import ./reckoning { Clue, Watch, could_be, explains, is_possible, leads_to }
+import ./reckoning { Clue, Mark, Watch, could_be, explains, is_possible, leads_to }
 import ./refusal { Refusal }
 import ./sailing { Canoe }
 import ./senses { Observation, Sense }
@@ -148,6 +148,17 @@ pub fn Voyage.share(edit self, teller: Str, sense: Sense) -> Clue fails Refusal 
   clue = Clue { teller, sense, observation: @observe(sense) }
   @log[@log.size - 1].clues.push(clue)
   clue
+}
+
+// A name has one mark in a watch, which keeps its place in the list when it's moved.
+pub fn Voyage.mark(edit self, name: Str, square: Square) {
+  require @outcome() is none
+
+  edit marks = @log[@log.size - 1].marks
+  match marks.find_where(mark => mark.name == name) {
+    some(at) => marks[at].square = square
+    none => marks.push(Mark { name, square })
+  }
 }
 
 pub fn Voyage.sail(edit self, heading: Point) {

@@ -1,6 +1,6 @@
 // Puts observations, the crew's log and its news into words.
 import ./compass { Point }
-import ./reckoning { Clue, Watch }
+import ./reckoning { Clue, Mark, Watch }
 import ./senses { Observation, Sense }
 
 pub fn observation(sense: Sense, sensed: Observation, heading: Point) -> Text {
@@ -20,11 +20,14 @@ pub fn clue(shared: Clue, heading: Point) -> Text {
   "{shared.teller}: {observation(shared.sense, shared.observation, heading)}"
 }
 
+pub fn mark(made: Mark) -> Text { "{made.name} pointed at {made.square.label()}" }
+
 pub fn log(watches: [Watch]) -> Text {
   var lines = List<Text>()
   for at, watch in watches {
     lines.push("Watch {at + 1}: sailed {watch.heading.label()}")
     for shared in watch.clues { lines.push("  {clue(shared, watch.heading)}") }
+    for made in watch.marks { lines.push("  {mark(made)}") }
   }
 
   lines.join("\n")
