@@ -20,7 +20,13 @@ pub data Message { to: PlayerId, text: Text }
 
 // Someone who boards at sea has no post until the next watch, so leaving and coming back never
 // shows them a second observation.
-data Member { id: PlayerId, name: Name, post: Sense? = none, vote: Point? = none }
+data Member {
+  id: PlayerId,
+  name: Name,
+  post: Sense? = none,
+  posted_at: Size = 0,  // The position in the log of their first watch at that post.
+  vote: Point? = none,
+}
 
 pub type Crew {
   members: List<Member> = [],
@@ -94,7 +100,7 @@ pub fn Crew.act(
     :chart(none) => to_one(id, chart.islands(@latest().sea))
     :chart(some(sense)) => to_one(id, chart.signs(@latest().sea, sense))
     :match_signs => to_one(id, match_signs(@at_sea(), member))
-    :log => to_one(id, words.log(@latest().log))
+    :log => to_one(id, words.log(own_log(@latest(), member)))
     :review(none) => to_one(id, review.summary(@latest()))
     :review(some(watch)) => to_one(id, review.one_watch(@latest(), watch))
   }
@@ -122,7 +128,8 @@ fn Crew.embark(edit self, take voyage: Voyage) -> List<Message> {
 }
 
 fn Crew.begin_watch(edit self) -> List<Message> {
-  (members, announcement) = give_out_posts(@members)
+  voyage = @voyage else panic("a watch is part of a voyage")
+  (members, announcement) = give_out_posts(@members, voyage.log.size - 1)
   @members = members
   @empty_posts = []
   announcement + @briefings()
@@ -134,12 +141,13 @@ fn Crew.briefings(self) -> List<Message> {
 }
 
 // If anyone gets a new post, everyone is told who has which.
-fn give_out_posts(take members: List<Member>) -> (List<Member>, List<Message>) {
+fn give_out_posts(take members: List<Member>, watch_at: Size) -> (List<Member>, List<Message>) {
   if members.all(member => member.post is not none) { return (members, []) }
   for sense in Sense.all {
     if keeper_of(members, sense) is not none { continue }
     edit member = members.first_where(each => each.post is none) else break
     member.post = sense
+    member.posted_at = watch_at
   }
 
   announcement = to_all(members, roll_call(members, []))
@@ -267,7 +275,7 @@ fn Crew.end_watch(edit self, heading: Point) -> List<Message> {
 
 // The canoe sails one watch. If it's still at sea, votes start again and everyone is briefed.
 spec fn sails_on(before: Crew, after: Crew, heading: Point, messages: [Message]) -> Bool {
-  (members, announcement) = give_out_posts(without_votes(before.members))
+  (members, announcement) = give_out_posts(without_votes(before.members), before.watch_number())
   before.voyage is some(earlier)
     and after.voyage is some(later)
     and later.sea == earlier.sea
@@ -303,6 +311,25 @@ fn Crew.look(self, member: Member) -> Text fails Refusal {
   voyage = @at_sea()
   marks = voyage.watch().marks.map(mark => "\n  {words.mark(mark)}").join("")
   "{briefing(voyage, member)}\n{roll_call(@members, @empty_posts)}{marks}"
+}
+
+// The log as one member reads it, with what they alone noticed after each watch's shared clues.
+fn own_log(voyage: Voyage, member: Member) -> List<Watch> {
+  List.filled_by(voyage.log.size, at => {
+    var watch = copy voyage.log[at]
+    if unshared_sign(voyage, member, at) is some(sign) { watch.clues.push(sign) }
+    watch
+  })
+}
+
+fn unshared_sign(voyage: Voyage, member: Member, at: Size) -> Clue? {
+  sense = try member.post
+
+  // Nobody is briefed on the watch that ends a voyage.
+  is_ending = at == voyage.log.size - 1 and voyage.outcome() is not none
+  if at < member.posted_at or is_ending { return none }
+  if voyage.log[at].clues.any(clue => clue.sense == sense) { return none }
+  Clue { teller: "you alone", sense, observation: voyage.observed_in(at, sense) }
 }
 
 // This only reads the chart for a member. Carrying the position between watches is their job.

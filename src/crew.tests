@@ -84,7 +84,7 @@ test "whoever comes or goes, a sign belongs to one player or a deckhand for the 
 // Tries each way to learn a sign, on a copy of the crew. Just the deckhands' can be asked for.
 fn try_prying(crew: Crew, owners: Owners, id: PlayerId) {
   voyage = crew.at_sea()
-  for action in Sense.all.map(sense => Action.ask(sense)) + [:share, :look, :match_signs] {
+  for action in Sense.all.map(sense => Action.ask(sense)) + [:share, :look, :match_signs, :log] {
     var after = copy crew
     messages = after.act(id, action, 0, Clock.monotonic()) catch _ { [] }
     expect_secrets_kept(after, owners, messages)
@@ -109,6 +109,52 @@ fn expect_secrets_kept(crew: Crew, owners: Owners, messages: [Message]) {
     expect messages.all(message => message.to == owner.id or not message.text.contains(secret))
   }
 }
+
+// What each player has been told and hasn't shared, since they boarded or the voyage began.
+type Diaries = Map<PlayerId, List<Text>>
+
+// This goes by nothing but the messages that the players get.
+fn note_down(edit diaries: Diaries, messages: [Message]) {
+  for message in messages {
+    edit diary = diaries.get_or_insert(message.to, [])
+    if message.text.contains("We set out for") { diary.clear() }
+    if message.text.starts_with("Shared by p{Int(message.to)}:") { _ = diary.pop() }
+    if message.text.cut_text("You alone notice: ") is (title, some(sign)) {
+      diary.push("{title.trim_chars(title_edges).cut(':').0}: {sign.trim_suffix(".")}")
+    }
+  }
+}
+
+const title_edges = ascii_set("\n- ")
+
+fn private_lines(log: Str) -> List<Text> {
+  var lines = List<Text>(), title = ""
+  for line in log.lines() {
+    if line.starts_with("Watch ") { title = line.cut(':').0 }
+    if line.strip_prefix("  you alone: ") is some(sign) { lines.push("{title}: {sign}") }
+  }
+
+  lines
+}
+
+test "whoever comes or goes, a log has just the signs that its reader was told and kept" (
+  seed: u64,
+  watches_before: Watches,
+  changes: Changes,
+) {
+  var crew = Crew(), diaries: Diaries = Map()
+  for seat in 0..3 { _ = crew.join(PlayerId(seat), "p{seat}") }
+  start = List.filled(watches_before + 1, (Seat(0), Change.sail_on))
+  for (seat, change) in start + changes {
+    messages = crew.play(seat, move_for(change), seed) catch _ { continue }
+    expect messages.all(message => not message.text.contains("you alone:"))
+    note_down(edit diaries, messages)
+    diaries.retain((id, _) => crew.members.any(member => member.id == id))
+    for id, diary in diaries { expect private_lines(crew.answer(Int(id), :log)) == diary }
+  }
+}
+
+type Watches = Int where 0 <= it <= 11
 
 fn lone_sailor(current: Point) -> Crew {
   Crew {
@@ -198,6 +244,7 @@ test "in every watch, what's noticed, shared, logged and matched is true of the 
       known.push(shared)
     }
 
+    if at == 10 or shared != :long_swell { log.push("  you alone: {told[0]}") }
     expect crew.answer(0, :log) == log.join("\n")
     lines = crew.answer(at % 3, :match_signs).lines()
     expect grid.squares.filter(square => mark_at(lines, square) == "o")

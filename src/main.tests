@@ -203,7 +203,7 @@ test "a crew that sails and votes all at once moves on by one watch" with scenar
     board("tern", players)
     replies = simulate(only: [], () => tasks.map(players, name => send(name, "sail\nsteer n")))
     expect replies.count(reply => reply.contains("! We're already at sea.")) == 2
-    expect send("ann", "log").ends_with("Watch 2: sailed N\n")
+    expect send("ann", "log").ends_with("Watch 2: sailed N\n  you alone: {second_swell}\n")
   })
 }
 
@@ -226,6 +226,9 @@ test "someone who boards at sea takes a free post in the next watch" with scenar
 }
 
 const empty_post = "! That post is empty, so nobody reads it until the next watch.\n"
+const first_swell = "the long swell runs true, on the port beam (from SW)"
+const second_swell = "the long swell runs true, on the port quarter (from SW)"
+const first_star = "the Paddle star rises on the starboard quarter"
 const second_star = "the Paddle star rises on the starboard beam"
 
 // The ways to leave a canoe.
@@ -297,7 +300,7 @@ test "a leaver's shared clue stays, and someone with no post empties none" with 
     _ = send("bo", "share\nleave")
     _ = send("cy", "join tern cy\nleave")
     _ = receive("ann")
-    expect send("ann", "log").ends_with("  bo: the Paddle star rises on the starboard quarter\n")
+    expect send("ann", "log").ends_with("  bo: {first_star}\n  you alone: {first_swell}\n")
     expect send("ann", "ask birds").ends_with("(to E). 8 shares left.\n")
   })
 }
@@ -349,7 +352,7 @@ test "a shared observation reaches the crew and the log" with scenarios {
 
     expect send("bo", "share") == "Shared by bo: {noticed}. 9 shares left.\n"
     expect receive("ann") == "Shared by bo: {noticed}. 9 shares left.\n"
-    expect send("ann", "log").ends_with("  bo: {noticed}\n")
+    expect send("ann", "log").ends_with("  bo: {noticed}\n  you alone: {first_swell}\n")
     expect send("ann", "match").contains("  bo: {noticed}\n  ann: the long swell")
     expect send("ann", "point k7") == "ann thinks we're near K7.\n"
     expect receive("bo") == "ann thinks we're near K7.\n"
@@ -416,6 +419,55 @@ test "players who point at once get one mark each, in the order announced" with 
   })
 }
 
+test "the log has the shared clues, then my own unshared sign, and then the marks" with scenarios {
+  with_server(() => {
+    set_sail(["ann", "bo"])
+    take_turns([("ann", "point T14"), ("bo", "point U12"), ("ann", "point S14"), ("bo", "share")])
+    all_steer(["ann", "bo"], "n")
+    expect send("ann", "log").lines() == [
+      "Watch 1: sailed NW",
+      "  bo: {first_star}",
+      "  you alone: {first_swell}",
+      "  ann pointed at S14",
+      "  bo pointed at U12",
+      "Watch 2: sailed N",
+      "  you alone: {second_swell}",
+    ]
+    expect send("bo", "log").lines() == [
+      "Watch 1: sailed NW",
+      "  bo: {first_star}",
+      "  ann pointed at S14",
+      "  bo pointed at U12",
+      "Watch 2: sailed N",
+      "  you alone: {second_star}",
+    ]
+  })
+}
+
+test "whoever takes a leaver's name and post doesn't get their past signs" with scenarios {
+  newcomer = each("bo", "other")
+  with_server(() => {
+    set_sail(["ann", "bo"])
+    _ = send("bo", "leave")
+    expect not send(newcomer, "join tern bo\nlog").contains("you alone")
+    all_steer(["ann", newcomer], "n")
+    expect send(newcomer, "log")
+      == "Watch 1: sailed NW\nWatch 2: sailed N\n  you alone: {second_star}\n"
+  })
+}
+
+test "after the voyage, my unshared signs are still mine alone" with scenarios {
+  with_server(() => {
+    set_sail(["ann", "bo"])
+    for _ in 0..11 { all_steer(["ann", "bo"], "n") }
+    log = send("bo", "log")
+    expect log.count("you alone: ") == 11 and log.count("star rises") == 11
+    expect log.ends_with("Watch 12: sailed N\n")
+    expect not send("ann", "log\nreview").contains("star rises")
+    expect not send("bo", "leave\njoin tern bo\nlog").contains("you alone")
+  })
+}
+
 test "between two islands, birds make for the northern one" with scenarios {
   with_server(() => {
     set_sail(["ann"])
@@ -457,7 +509,8 @@ test "only one of those who race for the last share gets it" with scenarios {
     _ = receive("ann")
     replies = simulate(only: [], () => tasks.map(["ann", "bo"], name => send(name, "share")))
     expect replies.count(reply => reply.contains("! The crew has no shares left.")) == 1
-    expect send("ann", "log").count("\n  ") == 10
+    log = send("ann", "log")
+    expect log.count("\n  ") - log.count("\n  you alone: ") == 10
   })
 }
 

@@ -124,7 +124,15 @@ pub fn Voyage.outcome(self) -> Outcome? {
 pub fn Voyage.observe(self, sense: Sense) -> Observation {
   claim result == senses.observe(@sea, sense, @track[@track.size - 1].place, @watch().heading)
 
-  senses.observe(@sea, sense, @canoe().place, @watch().heading)
+  @observed_in(@log.size - 1, sense)
+}
+
+// What could be sensed in the watch at this position in the log.
+pub fn Voyage.observed_in(self, at: Size, sense: Sense) -> Observation {
+  require at < @log.size
+  claim result == senses.observe(@sea, sense, @track[at + 1].place, @log[at].heading)
+
+  senses.observe(@sea, sense, @track[at + 1].place, @log[at].heading)
 }
 
 // This is the only way into the log for an observation.
