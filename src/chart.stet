@@ -26,6 +26,8 @@ pub fn draw(sea: Ocean, mark: fn(Square) -> Char?) -> Text {
   text
 }
 
+pub fn watch_letter(at: Size) -> Char { Char('a' + u8(at)) }
+
 fn island_symbol(sea: Ocean, square: Square) -> Char? {
   if square == sea.home { return 'H' }
   if square == sea.goal { return 'G' }

@@ -21,6 +21,7 @@ pub type Action =
   | look
   | chart(Sense?)
   | match_signs
+  | plot
   | log
   | review(watch: Int?)
 
@@ -50,6 +51,7 @@ pub fn parse(line: [u8]) -> Command fails Refusal {
     ["chart"] => :aboard(:chart(none))
     ["chart", sense] => :aboard(:chart(parse_sense(sense)))
     ["match"] => :aboard(:match_signs)
+    ["plot"] => :aboard(:plot)
     ["log"] => :aboard(:log)
     ["review"] => :aboard(:review(none))
     ["review", watch] => :aboard(:review(watch.to_int() else fail Refusal.bad_watch))

@@ -6,6 +6,7 @@ import ./command { Action, Name }
 import ./compass { Point }
 import ./grid { Square }
 import ./help
+import ./plot
 import ./reckoning { Clue, Watch }
 import ./refusal { Refusal }
 import ./review
@@ -100,6 +101,7 @@ pub fn Crew.act(
     :chart(none) => to_one(id, chart.islands(@latest().sea))
     :chart(some(sense)) => to_one(id, chart.signs(@latest().sea, sense))
     :match_signs => to_one(id, match_signs(@at_sea(), member))
+    :plot => to_one(id, @draw_plot(member))
     :log => to_one(id, words.log(own_log(@latest(), member)))
     :review(none) => to_one(id, review.summary(@latest()))
     :review(some(watch)) => to_one(id, review.one_watch(@latest(), watch))
@@ -335,18 +337,28 @@ fn unshared_sign(voyage: Voyage, member: Member, at: Size) -> Clue? {
 // This only reads the chart for a member. Carrying the position between watches is their job.
 fn match_signs(voyage: Voyage, member: Member) -> Text fails Refusal {
   watch = voyage.watch()
-  var known = copy watch.clues
-  if member.post is some(sense) {
-    known.push_unique(Clue { teller: member.name, sense, observation: voyage.observe(sense) })
-  }
-
+  known = known_signs(voyage, member)
   if known.is_empty() { fail Refusal.nothing_to_match }
   drawing = chart.draw(voyage.sea, square => {
     if reckoning.fits(voyage.sea, square, watch.heading, known) { 'o' } else { none }
   })
 
-  signs = known.map(clue => "\n  {words.clue(clue, watch.heading)}").join("")
-  "{drawing}\no marks every square, near or far, that fits:{signs}"
+  "{drawing}\no marks every square, near or far, that fits:{words.clues(known, watch.heading)}"
+}
+
+fn Crew.draw_plot(self, member: Member) -> Text fails Refusal {
+  voyage = @at_sea()
+  plot.draw(voyage.sea, voyage.log, member.name, known_signs(voyage, member))
+}
+
+// This watch's shared clues, and the member's own observation.
+fn known_signs(voyage: Voyage, member: Member) -> List<Clue> {
+  var known = copy voyage.watch().clues
+  if member.post is some(sense) {
+    known.push_unique(Clue { teller: member.name, sense, observation: voyage.observe(sense) })
+  }
+
+  known
 }
 
 fn roll_call(members: [Member], empty_posts: [Sense]) -> Text {

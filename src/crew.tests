@@ -84,7 +84,8 @@ test "whoever comes or goes, a sign belongs to one player or a deckhand for the 
 // Tries each way to learn a sign, on a copy of the crew. Just the deckhands' can be asked for.
 fn try_prying(crew: Crew, owners: Owners, id: PlayerId) {
   voyage = crew.at_sea()
-  for action in Sense.all.map(sense => Action.ask(sense)) + [:share, :look, :match_signs, :log] {
+  for action in Sense.all.map(sense => Action.ask(sense))
+      + [:share, :look, :match_signs, :plot, :log] {
     var after = copy crew
     messages = after.act(id, action, 0, Clock.monotonic()) catch _ { [] }
     expect_secrets_kept(after, owners, messages)

@@ -3,6 +3,7 @@ import server/scenarios { checkpoint, close, send_sigterm, wait, write_bytes }
 import ./command { Name }
 import ./crew { Crew, Message, PlayerId }
 import ./fixtures { at, mark_at }
+import ./grid
 import ./refusal { Refusal }
 
 fn with_server(scenario: fn()) { with_seed("7", scenario) }
@@ -468,6 +469,84 @@ test "after the voyage, my unshared signs are still mine alone" with scenarios {
   })
 }
 
+// The squares that have this symbol on a printed chart, in reading order.
+fn showing(symbol: Str, chart: Str) -> Text {
+  lines = chart.lines()
+  squares = grid.squares.filter(square => mark_at(lines, square) == symbol)
+  squares.map(square => square.label()).join(" ")
+}
+
+test "a first plot starts from home, and uses the signs that match would" with scenarios {
+  with_server(() => {
+    set_sail(["ann", "bo"])
+    plot = send("bo", "plot")
+    expect showing("x", plot) == "S12 T12 U12" and showing("o", plot) == "S13 U13 S14 T14 U14"
+    expect plot.contains("\nFrom home: 8 squares in reach, and the signs fit 5.\n")
+    expect plot.ends_with("The signs used:\n  bo: {first_star}\n")
+    expect receive("ann") == ""
+
+    expect showing("o", send("ann", "plot")) == "S12 T12 U12 S13 U13 S14 T14 U14"
+    expect send("ann", "ask birds").ends_with("9 shares left.\n")
+    expect showing("o", send("ann", "plot")) == "S14"
+  })
+}
+
+test "a plot starts from my latest mark in an earlier watch, right or wrong" with scenarios {
+  with_server(() => {
+    set_sail(["ann", "bo"])
+    take_turns([("ann", "point T14"), ("bo", "point U12"), ("ann", "point S14")])
+    all_steer(["ann", "bo"], "n")
+    right = send("ann", "plot")
+    expect showing("a", right) == "S14" and showing("o", right) == "R11 S11 T11 R12 T12 R13 S13 T13"
+    expect not right.contains("wrong")
+
+    wrong = send("bo", "plot")
+    expect showing("a", wrong) == "U12" and showing("x", wrong) == "T9 U9 V9 T10 V10 T11 U11 V11"
+    expect wrong.ends_with("\nThat mark was wrong. Try: match\n")
+    _ = send("bo", "point R13")
+    expect send("bo", "plot") == wrong
+  })
+}
+
+test "a plot follows every heading since its mark" with scenarios {
+  with_server(() => {
+    set_sail(["ann", "bo"])
+    _ = send("ann", "point S14")
+    for heading in ["n", "ne"] { all_steer(["ann", "bo"], heading) }
+    plot = send("ann", "plot")
+    expect plot.contains(
+      "From ann's mark at S14 in watch 1: 16 squares in reach, and the signs fit 14."
+    )
+    expect showing("x", plot) == "S8 W8"
+    _ = send("ann", "ask birds")
+    expect showing("o", send("ann", "plot")) == "T12 U12"
+  })
+}
+
+test "the signs of earlier watches play no part in a plot" with scenarios {
+  with_server(() => {
+    set_sail(["ann", "bo"])
+    _ = send("ann", "ask birds")
+    all_steer(["ann", "bo"], "n")
+    plot = send("ann", "plot")
+    expect plot.contains("From home: 16 squares in reach, and the signs fit 15.")
+    expect showing("x", plot) == "R9"
+  })
+}
+
+test "the reef holds a plot on the chart, and an o hides a letter" with scenarios {
+  with_server(() => {
+    set_sail(["ann", "bo"])
+    _ = send("ann", "point A1")
+    all_steer(["ann", "bo"], "n")
+    plot = send("ann", "plot")
+    expect showing("o", plot) == "A1 B1" and showing("a", plot) == ""
+    expect plot.contains(
+      "From ann's mark at A1 in watch 1: 2 squares in reach, and the signs fit 2."
+    )
+  })
+}
+
 test "between two islands, birds make for the northern one" with scenarios {
   with_server(() => {
     set_sail(["ann"])
@@ -605,6 +684,7 @@ table Line   | text: Str {
   east       | "steer e"
   look       | "look"
   signs      | "match"
+  plot       | "plot"
   log        | "log"
   review     | "review"
 }

@@ -14,6 +14,10 @@ pub data Mark { name: Text, square: Square }
 // An entry in the log: the heading that was sailed, and the clues and marks from where that led.
 pub data Watch { heading: Point, clues: List<Clue> = [], marks: List<Mark> = [] }
 
+pub fn Watch.mark_of(self, name: Str) -> Square? {
+  @marks.first_where(mark => mark.name == name)?.square
+}
+
 // Whether some run of currents explains the whole log, and ends with this canoe.
 pub spec fn could_be(sea: Ocean, log: [Watch], canoe: Canoe) -> Bool {
   last = log.last() else return canoe.place == sea.home
@@ -73,8 +77,16 @@ fn reachable(sea: Ocean, log: [Watch], heading: Point) -> List<Square> {
   Set.of(spread(possible_canoes(sea, log), heading).map(canoe => canoe.place)).keys()
 }
 
+// The squares that some run of currents leads to from `start`, on the headings of these watches.
+// Their clues play no part.
+pub fn in_reach(start: Square, watches: [Watch]) -> List<Square> {
+  var canoes = Point.all.map(current => Canoe { place: start, current })
+  for watch in watches { canoes = spread(canoes, watch.heading) }
+  Set.of(canoes.map(canoe => canoe.place)).keys()
+}
+
 // Keeps the squares where all of these clues could have been sensed.
-fn narrow(sea: Ocean, squares: [Square], heading: Point, clues: [Clue]) -> List<Square> {
+pub fn narrow(sea: Ocean, squares: [Square], heading: Point, clues: [Clue]) -> List<Square> {
   claim every square: Square {
     result.has(square) == (squares.has(square) and explains(sea, square, heading, clues))
   }

@@ -11,7 +11,7 @@ pub fn summary(voyage: Voyage) -> Text fails Refusal {
   stages = voyage.review() else fail Refusal.still_at_sea
   sea = voyage.sea
   drawing = chart.draw(sea, square => {
-    watch_letter(try stages.find_last_where(stage => stage.canoe.place == square))
+    chart.watch_letter(try stages.find_last_where(stage => stage.canoe.place == square))
   })
 
   var text =
@@ -29,11 +29,9 @@ pub fn summary(voyage: Voyage) -> Text fails Refusal {
   "{text}\n\n{ending}\nTo chart one watch's clues: review 1 to {stages.size}. To go again: sail"
 }
 
-fn watch_letter(at: Size) -> Char { Char('a' + u8(at)) }
-
 fn stage_title(at: Size, stage: Stage) -> Text {
   course = "sailed {stage.watch.heading.label()}, drifted {stage.canoe.current.label()}"
-  "Watch {at + 1} ({watch_letter(at)}): {course}, to {stage.canoe.place.label()}"
+  "Watch {at + 1} ({chart.watch_letter(at)}): {course}, to {stage.canoe.place.label()}"
 }
 
 fn stage_bars(at: Size, stage: Stage) -> Text {

@@ -20,6 +20,11 @@ pub fn clue(shared: Clue, heading: Point) -> Text {
   "{shared.teller}: {observation(shared.sense, shared.observation, heading)}"
 }
 
+// Each goes on a new line, below a title.
+pub fn clues(listed: [Clue], heading: Point) -> Text {
+  listed.map(each => "\n  {clue(each, heading)}").join("")
+}
+
 pub fn mark(made: Mark) -> Text { "{made.name} pointed at {made.square.label()}" }
 
 pub fn log(watches: [Watch]) -> Text {

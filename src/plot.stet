@@ -1,0 +1,59 @@
+// Carries a player's guess forward to this watch. It's given nothing but the chart, the crew's log
+// and the signs that its reader knows.
+import ./chart
+import ./grid { Square }
+import ./ocean { Ocean }
+import ./reckoning { Clue, Watch }
+import ./words
+
+// Where a plot begins: at the mark of the watch with this number, or at home, which is watch 0.
+pub data Start { watch: Size, square: Square }
+
+pub data Plot {
+  marks: List<Square?>,  // One for each earlier watch.
+  start: Start,
+  in_reach: List<Square>,
+  fitting: List<Square>,  // Those in reach that fit the signs.
+}
+
+pub fn Plot.new(sea: Ocean, log: [Watch], name: Str, signs: [Clue]) -> Plot {
+  require not log.is_empty()
+
+  marks = log[..log.size - 1].map(watch => watch.mark_of(name))
+  start = latest_mark(marks) else Start { watch: 0, square: sea.home }
+  in_reach = reckoning.in_reach(start.square, log[start.watch..])
+  fitting = reckoning.narrow(sea, in_reach, log[log.size - 1].heading, signs)
+  Plot { marks, start, in_reach, fitting }
+}
+
+fn latest_mark(marks: [Square?]) -> Start? {
+  at = try marks.find_last_where(mark => mark is not none)
+  Start { watch: at + 1, square: try marks[at] }
+}
+
+pub fn Plot.symbol(self, square: Square) -> Char? {
+  if @fitting.has(square) { return 'o' }
+  if @in_reach.has(square) { return 'x' }
+  chart.watch_letter(try @marks.find_last_where(mark => mark == square))
+}
+
+pub fn draw(sea: Ocean, log: [Watch], name: Str, signs: [Clue]) -> Text {
+  plot = Plot(sea, log, name, signs)
+  drawing = chart.draw(sea, square => plot.symbol(square))
+  origin = match plot.start.watch {
+    0 => "home"
+    watch => "{name}'s mark at {plot.start.square.label()} in watch {watch}"
+  }
+
+  reach = plot.in_reach.size.with_noun("square", "squares")
+  counts = "From {origin}: {reach} in reach, and the signs fit {plot.fitting.size}."
+  legend = "o in reach, and fits   x in reach, but doesn't fit   a, b, ... {name}'s earlier marks"
+  used = if signs.is_empty() {
+    "You have no signs in this watch, so all fit."
+  } else {
+    "The signs used:{words.clues(signs, log[log.size - 1].heading)}"
+  }
+
+  warning = if plot.fitting.is_empty() { "\nThat mark was wrong. Try: match" } else { "" }
+  "{drawing}\n{counts}\n{legend}\n{used}{warning}"
+}
