@@ -21,7 +21,7 @@ pub type Action =
   | look
   | chart(Sense?)
   | match_signs
-  | plot
+  | plot(Name?)
   | log
   | review(watch: Int?)
 
@@ -51,7 +51,9 @@ pub fn parse(line: [u8]) -> Command fails Refusal {
     ["chart"] => :aboard(:chart(none))
     ["chart", sense] => :aboard(:chart(parse_sense(sense)))
     ["match"] => :aboard(:match_signs)
-    ["plot"] => :aboard(:plot)
+    ["plot"] => :aboard(:plot(none))
+    ["plot", name] => :aboard(:plot(Name.of(name) else fail Refusal.unknown_name))
+    ["plot", ..] => fail Refusal.unknown_name
     ["log"] => :aboard(:log)
     ["review"] => :aboard(:review(none))
     ["review", watch] => :aboard(:review(watch.to_int() else fail Refusal.bad_watch))

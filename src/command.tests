@@ -12,6 +12,9 @@ expect parse("chart clouds") fails :bad_sense
 expect parse("ask stars") == :aboard(:ask(:star))
 expect parse("point K7") == :aboard(:point(Square { column: 10, row: 6 }))
 expect parse("point K70") fails :bad_square
+expect parse("plot") == :aboard(:plot(none)) and parse("Plot BO") == :aboard(:plot("bo"))
+expect parse("plot bo:") fails :unknown_name
+expect parse("plot bo cy") fails :unknown_name
 expect parse("review all") fails :bad_watch
 expect parse("\u{3000}say hi") fails :unknown_command
 expect parse("dance") fails :unknown_command
@@ -20,4 +23,4 @@ test "any line is read or refused" (start: Start, rest: List<u8>) {
   _ = parse(concat([start.name, " ", rest])) catch _ { return }
 }
 
-type Start = join | say | steer | chart | ask | point | review
+type Start = join | say | steer | chart | ask | point | plot | review

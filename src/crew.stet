@@ -101,7 +101,7 @@ pub fn Crew.act(
     :chart(none) => to_one(id, chart.islands(@latest().sea))
     :chart(some(sense)) => to_one(id, chart.signs(@latest().sea, sense))
     :match_signs => to_one(id, match_signs(@at_sea(), member))
-    :plot => to_one(id, @draw_plot(member))
+    :plot(name) => to_one(id, @draw_plot(member, name else member.name))
     :log => to_one(id, words.log(own_log(@latest(), member)))
     :review(none) => to_one(id, review.summary(@latest()))
     :review(some(watch)) => to_one(id, review.one_watch(@latest(), watch))
@@ -346,9 +346,13 @@ fn match_signs(voyage: Voyage, member: Member) -> Text fails Refusal {
   "{drawing}\no marks every square, near or far, that fits:{words.clues(known, watch.heading)}"
 }
 
-fn Crew.draw_plot(self, member: Member) -> Text fails Refusal {
+// The marks are those of `name`, but the signs are always the member's own.
+fn Crew.draw_plot(self, member: Member, name: Str) -> Text fails Refusal {
   voyage = @at_sea()
-  plot.draw(voyage.sea, voyage.log, member.name, known_signs(voyage, member))
+  is_known = @members.any(other => other.name == name)
+    or voyage.log.any(watch => watch.mark_of(name) is not none)
+  if not is_known { fail Refusal.unknown_name }
+  plot.draw(voyage.sea, voyage.log, name, known_signs(voyage, member))
 }
 
 // This watch's shared clues, and the member's own observation.

@@ -84,8 +84,10 @@ test "whoever comes or goes, a sign belongs to one player or a deckhand for the 
 // Tries each way to learn a sign, on a copy of the crew. Just the deckhands' can be asked for.
 fn try_prying(crew: Crew, owners: Owners, id: PlayerId) {
   voyage = crew.at_sea()
+  plots = crew.members.map(member => Action.plot(member.name))
   for action in Sense.all.map(sense => Action.ask(sense))
-      + [:share, :look, :match_signs, :plot, :log] {
+      + plots
+      + [:share, :look, :match_signs, :log] {
     var after = copy crew
     messages = after.act(id, action, 0, Clock.monotonic()) catch _ { [] }
     expect_secrets_kept(after, owners, messages)
@@ -254,6 +256,38 @@ test "in every watch, what's noticed, shared, logged and matched is true of the 
       })
 
     briefings = crew.play(0, :all_steer(plans[at].heading), seed)
+  }
+}
+
+// In each watch, p0 points at the canoe's true place, or at a guess, or not at all.
+type Guess = right | at(Square) | silent
+
+test "a plot from home or from a right mark has the canoe on an o, whoever reads it" (
+  seed: u64,
+  plans: [Plan; 11],
+  guesses: [Guess; 11],
+) {
+  var crew = Crew(), is_right = true
+  for seat in 0..3 { _ = crew.join(PlayerId(seat), "p{seat}") }
+  _ = crew.set_out(seed)
+  stages = true_stages(seed, plans)
+  for at, stage in stages[..stages.size - 1] {
+    place = stage.canoe.place
+    if at < 10 { _ = crew.share_sign(plans[at].sense) }
+    mark: Square? = match guesses[at] {
+      :right => place
+      :at(square) => square
+      :silent => none
+    }
+
+    if mark is some(square) { _ = crew.play(0, :act(:point(square)), seed) }
+    text = crew.answer(at % 3, :plot("p0"))
+    if is_right {
+      expect mark_at(text.lines(), place) == "o" and not text.contains("wrong")
+    }
+
+    if mark is some(square) { is_right = square == place }
+    _ = crew.play(0, :all_steer(plans[at].heading), seed)
   }
 }
 

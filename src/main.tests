@@ -547,6 +547,62 @@ test "the reef holds a plot on the chart, and an o hides a letter" with scenario
   })
 }
 
+test "I can test a crewmate's mark against my own signs, and they aren't told" with scenarios {
+  with_server(() => {
+    set_sail(["ann", "bo"])
+    expect showing("o", send("ann", "plot bo")) == "S12 T12 U12 S13 U13 S14 T14 U14"
+    expect receive("bo") == ""
+
+    take_turns([("ann", "point T14"), ("bo", "point U12"), ("ann", "point S14")])
+    all_steer(["ann", "bo"], "n")
+    plot = send("bo", "plot ann")
+    expect showing("o", plot) == "R13 S13 T13" and showing("x", plot) == "R11 S11 T11 R12 T12"
+    expect showing("a", plot) == "S14"
+    expect plot.contains(
+      "From ann's mark at S14 in watch 1: 8 squares in reach, and the signs fit 3."
+    )
+    expect receive("ann") == ""
+    expect send("bo", "plot bo") == send("bo", "plot")
+  })
+}
+
+test "a leaver's marks can be plotted, and go to whoever takes the name" with scenarios {
+  way = each(Exit.all)
+  with_server(() => {
+    set_sail(["ann", "bo"])
+    _ = send("bo", "point S14")
+    all_steer(["ann", "bo"], "n")
+    depart("bo", way)
+    expect send("ann", "plot bo").contains("From bo's mark at S14 in watch 1: ")
+    expect send("ann", "plot cy") == "! {Refusal.unknown_name.message}\n"
+
+    for text in [send("other", "join tern bo"), send("other", "log")] {
+      expect not text.contains("you alone") and marks_in(text) == ["bo pointed at S14"]
+    }
+
+    expect send("other", "plot")
+      .contains("From bo's mark at S14 in watch 1: 8 squares in reach, and the signs fit 8.")
+    expect send("other", "point R13") == "bo thinks we're near R13.\n"
+    expect marks_in(send("ann", "log")) == ["bo pointed at S14"]
+  })
+}
+
+test "a leaver can be plotted only if they made a mark, if just in this watch" with scenarios {
+  with_server(() => {
+    set_sail(["ann", "bo", "cy"])
+    take_turns([("bo", "point S14\nleave"), ("cy", "leave"), ("ann", "look")])
+    expect send("ann", "plot bo").contains("From home: 8 squares in reach")
+    expect send("ann", "plot cy") == "! {Refusal.unknown_name.message}\n"
+  })
+}
+
+test "there's no plot ashore" with scenarios {
+  with_server(() => {
+    board("tern", ["ann", "bo"])
+    expect send("ann", "plot\nplot bo\nplot cy").count("! We're ashore.") == 3
+  })
+}
+
 test "between two islands, birds make for the northern one" with scenarios {
   with_server(() => {
     set_sail(["ann"])

@@ -21,6 +21,7 @@ pub table Refusal  | message: Str {
   not_a_deckhand   | "A player reads that sign, and only they can tell it, with: share"
   empty_post       | "That post is empty, so nobody reads it until the next watch."
   nothing_to_match | "You have no signs to go by in this watch."
+  unknown_name     | "Name someone who's aboard or has a mark on this voyage, as in: plot bo"
   still_at_sea     | "The review comes when the voyage ends."
   bad_watch        | "Name one of the voyage's watches, as in: review 3"
   vote_first       | "Vote first, as in: steer NE"
