@@ -603,6 +603,33 @@ test "there's no plot ashore" with scenarios {
   })
 }
 
+test "the review says how near each mark came, and the next voyage has none" with scenarios {
+  with_server(() => {
+    set_sail(["ann", "bo"])
+    take_turns([("ann", "ask birds\npoint S14"), ("bo", "point U12")])
+    all_steer(["ann", "bo"], "n")
+    take_turns([("bo", "point R12"), ("ann", "point R13")])
+    for _ in 0..10 { all_steer(["ann", "bo"], "n") }
+
+    first: List<Text> = [
+      "ann pointed at S14: exact",
+      "bo pointed at U12: 2 squares off, and ruled out",
+    ]
+    second: List<Text> = ["bo pointed at R12: 1 square off", "ann pointed at R13: exact"]
+    review = send("ann", "review")
+    lines = review.lines().map(line => copy line.trim())
+    expect lines[21].contains(" 8 -> 1 ") and lines[22..24] == first
+    expect lines[24].contains(" 3  Watch 2 ") and lines[25..27] == second
+    expect review.contains("\nExact marks: ann 2 of 2, bo 0 of 2\nLOST. The water ran out at Z1,")
+    expect marks_in(send("ann", "review 1")) == first
+      and marks_in(send("ann", "review 2")) == second
+    expect send("ann", "plot").starts_with("! We're ashore.")
+
+    take_turns([("ann", "sail"), ("bo", "look")])
+    expect send("bo", "log") == "Watch 1: sailed NW\n  you alone: {first_swell}\n"
+  })
+}
+
 test "between two islands, birds make for the northern one" with scenarios {
   with_server(() => {
     set_sail(["ann"])

@@ -1,11 +1,14 @@
-// Shows a finished voyage: where the canoe went, and what each shared clue ruled out.
+// Shows a finished voyage: where the canoe went, what each shared clue ruled out, and how near each
+// mark came.
 import ./chart
 import ./grid { Square }
+import ./reckoning { Mark }
 import ./refusal { Refusal }
 import ./voyage as voyages { Stage, Voyage }
 import ./words
 
 const bar_width = 16
+const clue_indent = bar_width + 15  // A clue comes after its bar and its counts.
 
 pub fn summary(voyage: Voyage) -> Text fails Refusal {
   stages = voyage.review() else fail Refusal.still_at_sea
@@ -16,7 +19,9 @@ pub fn summary(voyage: Voyage) -> Text fails Refusal {
 
   var text =
     "{drawing}\nThe letters are our true track. Each bar is the squares we could have been in."
-  for at, stage in stages { text.add("\n{stage_bars(at, stage)}") }
+  for at, stage in stages {
+    text.add("\n{stage_bars(at, stage)}{verdicts(stage, indent: clue_indent)}")
+  }
 
   end = stages[stages.size - 1].canoe.place
   ending = if voyage.outcome() == :landfall {
@@ -26,7 +31,37 @@ pub fn summary(voyage: Voyage) -> Text fails Refusal {
     "LOST. The water ran out at {end.label()}, {gap} squares from {sea.goal_name}."
   }
 
-  "{text}\n\n{ending}\nTo chart one watch's clues: review 1 to {stages.size}. To go again: sail"
+  hint = "To chart one watch's clues: review 1 to {stages.size}. To go again: sail"
+  "{text}\n{exact_marks(stages)}\n{ending}\n{hint}"
+}
+
+// Each mark gets a new line.
+fn verdicts(stage: Stage, indent: Size) -> Text {
+  stage.watch.marks.map(mark => "\n{" ".repeat(indent)}{verdict(stage, mark)}").join("")
+}
+
+fn verdict(stage: Stage, mark: Mark) -> Text {
+  gap = mark.square.distance(stage.canoe.place)
+  accuracy = if gap == 0 { "exact" } else { "{squares(gap)} off" }
+  is_possible = stage.possible[stage.watch.clues.size].has(mark.square)
+  "{words.mark(mark)}: {accuracy}{if is_possible { "" } else { ", and ruled out" }}"
+}
+
+data Score { exact: Int = 0, made: Int = 0 }
+
+// This is a new line, or nothing if there were no marks.
+fn exact_marks(stages: [Stage]) -> Text {
+  var scores = Map<Text, Score>()
+  for stage in stages {
+    for mark in stage.watch.marks {
+      edit score = scores.get_or_insert(mark.name, Score {})
+      score.made += 1
+      if mark.square == stage.canoe.place { score.exact += 1 }
+    }
+  }
+
+  if scores.is_empty() { return "" }
+  "\nExact marks: {scores.map((name, score) => "{name} {score.exact} of {score.made}").join(", ")}"
 }
 
 fn stage_title(at: Size, stage: Stage) -> Text {
@@ -71,7 +106,8 @@ pub fn one_watch(voyage: Voyage, number: Int) -> Text fails Refusal {
   }
 
   left = stage.possible[stage.watch.clues.size].size
-  "{text}\n  o  {squares(left)} still possible, including @, where we really were"
+  text.add("\n  o  {squares(left)} still possible, including @, where we really were")
+  "{text}{verdicts(stage, indent: 5)}"
 }
 
 fn squares(count: Int) -> Text { count.with_noun("square", "squares") }

@@ -1,6 +1,6 @@
 import random
 import ./compass { Point, Turn }
-import ./fixtures { mark_at, small_ocean }
+import ./fixtures { at, mark_at, small_ocean }
 import ./ocean
 import ./senses { Sense }
 
@@ -24,6 +24,28 @@ test "the summary has the track, and what each clue left" {
     "###--                5 -> 3    cy: birds make for land dead astern (to W)",
   ]
   expect lines.has("LANDFALL! Oruvel rises from the sea after 6 watches.")
+}
+
+test "a mark is judged by the watch's last clue, even one that came after it" {
+  var voyage = Voyage(small_ocean(), :e, List.filled(12, :straight))
+  for (name, label) in [("cy", "G9"), ("bo", "G11"), ("ann", "G10")] {
+    voyage.mark(name, at(label))
+  }
+
+  _ = voyage.share("bo", :star)
+  voyage.sail(:e)
+  voyage.mark("ann", at("A1"))
+  voyage.mark("di", at("J10"))
+  while voyage.outcome() is none { voyage.sail(:e) }
+
+  lines = summary(voyage).lines()
+  expect lines[21..25] == [
+    "#####---             8 -> 5    bo: the Turtle star rises dead ahead",
+    "                               cy pointed at G9: 1 square off, and ruled out",
+    "                               bo pointed at G11: 1 square off",
+    "                               ann pointed at G10: exact",
+  ]
+  expect lines[lines.size - 3] == "Exact marks: cy 0 of 1, bo 0 of 1, ann 1 of 2, di 1 of 1"
 }
 
 expect bar(40, 10, 80) == "##------        "
@@ -50,7 +72,12 @@ test "a lost voyage says how far away the goal was" {
 }
 
 // With no heading, the crew holds the course that it set out on.
-data Plan { shared: [Sense?; 2], heading: Point? }
+data Plan { shared: [Sense?; 2], guesses: [Guess?; 2], heading: Point? }
+
+// A guess is a little way from where the canoe would be with no current, so that some are exact.
+data Guess { pointer: Pointer, east: Offset, south: Offset }
+type Pointer = cy | ann | bo
+type Offset = Int where -2 <= it <= 2
 
 test "any voyage's review reads back as what happened" (
   seed: u64,
@@ -60,8 +87,15 @@ test "any voyage's review reads back as what happened" (
 ) {
   var rng = random.new(seed)
   var voyage = Voyage(ocean.invent(edit rng), current, copy turns[..])
+  var reckoned = voyage.sea.home
   for plan in plans {
     if voyage.outcome() is not none { break }
+    heading = voyage.watch().heading
+    reckoned = reckoned.moved(2 * heading.east, 2 * heading.south)
+    for guess in plan.guesses.filter_map(guess => guess) {
+      voyage.mark(guess.pointer.name, reckoned.moved(guess.east, guess.south))
+    }
+
     for sense in plan.shared.filter_map(sense => sense) {
       _ = voyage.share("ann", sense) catch :already_shared | :no_shares_left { continue }
     }
@@ -97,6 +131,11 @@ fn expect_true_review(voyage: Voyage) {
   for at, stage in stages {
     expect_bars(lines[next..next + stage.possible.size], at, stage)
     next += stage.possible.size
+    for line in expected_verdicts(stage) {
+      expect lines[next].trim_start() == line
+      next += 1
+    }
+
     expect_watch_chart(one_watch(voyage, at + 1).lines(), at, stage)
   }
 
@@ -108,7 +147,30 @@ fn expect_true_review(voyage: Voyage) {
   }
 
   hint = "To chart one watch's clues: review 1 to {stages.size}. To go again: sail"
-  expect lines[next..].join("\n") == "\n{ending}\n{hint}"
+  expect lines[next..].join("\n") == "\n{expected_scores(stages)}{ending}\n{hint}"
+}
+
+fn expected_verdicts(stage: Stage) -> List<Text> {
+  stage.watch.marks.map(mark => {
+    (guess, place) = (mark.square, stage.canoe.place)
+    steps = max((guess.column - place.column).abs(), (guess.row - place.row).abs())
+    var line = "{mark.name} pointed at {guess.label()}: "
+    line.add(if guess == place { "exact" } else { "{in_words(steps)} off" })
+    if stage.possible.any(possible => not possible.has(guess)) { line.add(", and ruled out") }
+    line
+  })
+}
+
+fn expected_scores(stages: [Stage]) -> Text {
+  lines = stages.flat_map(stage => expected_verdicts(stage))
+  var scores = List<Text>()
+  for line in lines {
+    name = line.cut(' ').0
+    theirs = lines.filter(each => each.starts_with("{name} "))
+    scores.push_unique("{name} {theirs.count(each => each.ends_with("exact"))} of {theirs.size}")
+  }
+
+  if lines.is_empty() { "" } else { "Exact marks: {scores.join(", ")}\n" }
 }
 
 const letters = "abcdefghijkl"
@@ -170,6 +232,7 @@ fn expect_watch_chart(lines: [Str], at: Size, stage: Stage) {
 
   left = in_words(marks.count((_, mark) => mark == "o" or mark == "@"))
   key.add("\n  o  {left} still possible, including @, where we really were")
+  for line in expected_verdicts(stage) { key.add("\n     {line}") }
   expect lines[19..].join("\n") == key
 }
 
