@@ -18,12 +18,17 @@ Each player connects with a line client, such as `nc 127.0.0.1 4040`, and joins 
     match
     point K7
     steer NE
+    plot
+
+`point` makes your mark for the watch, and `plot` carries your latest mark of an earlier watch forward, or starts from home. It draws each square that the current could have taken you to, as `o` if it fits this watch's signs and as `x` if it doesn't. `plot bo` tests bo's marks against your signs. `log` keeps everyone's marks, and the signs that you alone have sensed.
 
 `help` lists every command. A review has lines like these, with a `#` for each square that's still possible and a dash for each that a clue ruled out. A watch that begins with more than 16 squares has its bars scaled down, so go by the numbers:
 
     ########                  8  Watch 1 (a): sailed E, drifted E, to G10
     #####---             8 -> 5    bo: the Turtle star rises dead ahead
     ###--                5 -> 3    cy: birds make for land dead astern (to W)
+                                   ann pointed at G10: exact
+                                   bo pointed at G9: 1 square off, and ruled out
 
 Start the server with `--seed 7` to get the same voyage every time. There are no accounts, and nothing is saved. Anyone who knows a canoe's name can take a free seat in it, even at sea, and then vote and spend its shares.
 

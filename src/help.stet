@@ -13,21 +13,22 @@ pub const commands = """
     sail             begin a voyage
     share            tell the crew your observation (costs a share)
     ask SIGN         have a deckhand tell theirs: swell, stars, birds, cross (costs a share)
-    match            mark the squares that fit what you've sensed and heard in this watch
-    point K7         tell the crew where you think the canoe is
+    match            show the squares that fit what you've sensed and heard in this watch
+    point K7         tell the crew where you think the canoe is: your mark for this watch
+    plot [NAME]      draw where we could be now, from your last mark before this watch, or theirs
     steer NE         vote for a heading: N, NE, E, SE, S, SW, W or NW
     hurry            sail without a silent crewmate, or break a tie, after 90 seconds
-    look             see this watch again, with the votes so far
-    log              list the headings and the shared clues
+    look             see this watch again, with the votes and marks so far
+    log              list the headings, the shared clues, your own signs and the marks
     chart [SIGN]     draw the ocean, or where to find: swell, stars, birds, cross
-    review [WATCH]   after a voyage, see how the clues narrowed your position
+    review [WATCH]   after a voyage, see how the clues narrowed your position, and who was right
     rules            learn how the ocean works
     leave, quit      leave the canoe, or the game
     """
 
 pub const departure = """
     Each watch we sail 2 squares, and an unknown current carries us 1 more.
-    Try: match, share, point K7, and then: steer NE. For more: rules, help
+    Try: plot, match, share, point K7, and then: steer NE. For more: rules, help
     """
 
 pub const rules = """
@@ -50,6 +51,9 @@ pub const rules = """
       signs that matter. Pointing and voting are free. When all have voted, the
       heading with the most votes is sailed. If you leave at sea, nobody reads
       your sign until the next watch.
-    ADVICE  Compare where a sign puts you with where you steered: the difference is
-      the current. If you're lost, aim for the goal's lee or its birds.
+    ADVICE  Point in every watch, and plot in the next. One watch on from a mark or
+      from home, and clear of the reef, the plot is a ring of 8 squares. Its middle
+      is where you'd be with no current, so if the mark was right, the step from
+      there to one of the o squares is the current. It usually holds, so favor the
+      same side of the next ring. If you're lost, aim for the goal's lee or its birds.
     """

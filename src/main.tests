@@ -54,6 +54,16 @@ test "the rules and commands can be read before boarding" with scenarios {
   })
 }
 
+test "the help, the advice and the hint on setting out all show plot" with scenarios {
+  with_server(() => {
+    board("tern", ["ann"])
+    expect send("ann", "help").contains("\nplot [NAME] ")
+    advice = send("ann", "rules").cut_text("ADVICE").1 else panic("the rules end with advice")
+    expect advice.contains("the plot is a ring") and advice.contains("is the current")
+    expect send("ann", "sail").contains("Try: plot, ")
+  })
+}
+
 test "a mistake is explained, and the connection stays open" with scenarios {
   with_server(() => {
     _ = receive("ann")
