@@ -7,7 +7,7 @@ import ./compass { Point }
 import ./grid { Square }
 import ./help
 import ./plot
-import ./reckoning { Clue, Watch }
+import ./reckoning { Clue, Mark, Watch }
 import ./refusal { Refusal }
 import ./review
 import ./senses { Sense }
@@ -144,8 +144,12 @@ fn Crew.briefings(self) -> List<Message> {
 
 // If anyone gets a new post, everyone is told who has which.
 fn give_out_posts(take members: List<Member>, watch_at: Size) -> (List<Member>, List<Message>) {
+  claim only_gains_posts(old members, result.0, watch_at)
+
   if members.all(member => member.post is not none) { return (members, []) }
   for sense in Sense.all {
+    invariant only_gains_posts(old members, members, watch_at)
+
     if keeper_of(members, sense) is not none { continue }
     edit member = members.first_where(each => each.post is none) else break
     member.post = sense
@@ -154,6 +158,13 @@ fn give_out_posts(take members: List<Member>, watch_at: Size) -> (List<Member>, 
 
   announcement = to_all(members, roll_call(members, []))
   (members, announcement)
+}
+
+// Each member stays as they were, or had no post and takes one in this watch.
+spec fn only_gains_posts(before: [Member], after: [Member], watch_at: Int) -> Bool {
+  after.size == before.size and every i in 0..after.size {
+    after[i] == before[i] or (before[i].post is none and after[i].posted_at == watch_at)
+  }
 }
 
 fn Crew.share(edit self, member: Member) -> List<Message> fails Refusal {
@@ -282,10 +293,12 @@ spec fn sails_on(before: Crew, after: Crew, heading: Point, messages: [Message])
     and after.voyage is some(later)
     and later.sea == earlier.sea
     and later.log == earlier.log + [Watch { heading }]
+    and later.carries_on(earlier)
     and after.first_vote_at is none
     and if after.is_at_sea() {
       after.briefings() returns _
         and after.members == members
+        and only_gains_posts(without_votes(before.members), after.members, earlier.log.size)
         and after.empty_posts.is_empty()
         and messages == announcement + after.briefings()
     }

@@ -1,4 +1,5 @@
-// Proves what each event does to a crew's shares and votes. The server never calls this code.
+// Proves what each event does to a crew's shares, votes and marks, and that a plot can be trusted.
+// The server never calls this code.
 part of crew
 
 // Everything that can happen to a crew. Add a case for each new method that the harbor calls.
@@ -92,6 +93,39 @@ pub proof fn a_voter_can_hurry_after_90_seconds(
 
 pub proof fn nobody_waits_for_one_who_left(crew: Crew, actor: PlayerId, heading: Point) {
   claim if effect(crew, actor, :leave) returns done { not is_agreed(done.crew.members, heading) }
+}
+
+// Within a voyage, nothing changes a mark but pointing. That changes just the mark that has the
+// pointer's name in this watch, and only if they have a post.
+pub proof fn only_pointing_makes_marks(crew: Crew, actor: PlayerId, event: Event, at: Size) {
+  require crew.is_at_sea()
+  claim if effect(crew, actor, event) returns done {
+    if event is :act(:point(square), _, _)
+        and crew.member(actor) is some(member)
+        and member.post is not none
+        and at == crew.watch_number() - 1 {
+      done.crew.marks(at) == voyages.with_mark(crew.marks(at), Mark { name: member.name, square })
+    } else {
+      done.crew.marks(at) == crew.marks(at)
+    }
+  }
+}
+
+spec fn Crew.marks(self, at: Size) -> [Mark] {
+  if @voyage is some(voyage) and at < voyage.log.size { voyage.log[at].marks } else { [] }
+}
+
+// This holds whoever reads the plot, and whoever's marks it follows.
+pub proof fn the_canoe_is_on_an_o(voyage: Voyage, reader: Member, name: Str, place: Square) {
+  require voyage.was_at(voyage.log.size, place)
+  claim if known_signs(voyage, reader) returns signs
+      and plot.Plot.new(voyage.sea, voyage.log, name, signs) returns drawn
+      and (drawn.start.watch == 0 or voyage.was_at(drawn.start.watch, drawn.start.square)) {
+    drawn.symbol(place) == 'o'
+  } by {
+    drawn = plot.Plot.new(voyage.sea, voyage.log, name, known_signs(voyage, reader))
+    voyages.the_canoe_is_in_reach(voyage, drawn.start.watch, drawn.start.square, place)
+  }
 }
 
 spec fn Crew.member(self, id: PlayerId) -> Member? {

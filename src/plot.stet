@@ -3,7 +3,7 @@
 import ./chart
 import ./grid { Square }
 import ./ocean { Ocean }
-import ./reckoning { Clue, Watch }
+import ./reckoning { Clue, Watch, explains, is_in_reach }
 import ./words
 
 // Where a plot begins: at the mark of the watch with this number, or at home, which is watch 0.
@@ -18,6 +18,13 @@ pub data Plot {
 
 pub fn Plot.new(sea: Ocean, log: [Watch], name: Str, signs: [Clue]) -> Plot {
   require not log.is_empty()
+  claim is_start(sea, log, name, result.start)
+  claim every square: Square {
+    is_reached = is_in_reach(result.start.square, log[result.start.watch..], square)
+    result.in_reach.has(square) == is_reached
+      and result.fitting.has(square)
+        == (is_reached and explains(sea, square, log[log.size - 1].heading, signs))
+  }
 
   marks = log[..log.size - 1].map(watch => watch.mark_of(name))
   start = latest_mark(marks) else Start { watch: 0, square: sea.home }
@@ -26,12 +33,27 @@ pub fn Plot.new(sea: Ocean, log: [Watch], name: Str, signs: [Clue]) -> Plot {
   Plot { marks, start, in_reach, fitting }
 }
 
+// It's the name's latest mark before this watch, or home if there's none.
+pub spec fn is_start(sea: Ocean, log: [Watch], name: Str, start: Start) -> Bool {
+  start.watch < log.size
+    and (if start.watch == 0 {
+      start.square == sea.home
+    } else {
+      log[start.watch - 1].mark_of(name) == start.square
+    })
+    and every at in start.watch..log.size - 1 { log[at].mark_of(name) is none }
+}
+
 fn latest_mark(marks: [Square?]) -> Start? {
   at = try marks.find_last_where(mark => mark is not none)
   Start { watch: at + 1, square: try marks[at] }
 }
 
 pub fn Plot.symbol(self, square: Square) -> Char? {
+  require @marks.size <= 12  // Later watches would run into the letters o and x.
+  claim (result == 'o') == @fitting.has(square)
+  claim (result == 'x') == (@in_reach.has(square) and not @fitting.has(square))
+
   if @fitting.has(square) { return 'o' }
   if @in_reach.has(square) { return 'x' }
   chart.watch_letter(try @marks.find_last_where(mark => mark == square))

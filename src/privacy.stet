@@ -1,6 +1,6 @@
-// Proves that all a player is told at sea follows from their own sign and from what the whole crew
+// Proves that all a player is told at sea follows from their own signs and from what the whole crew
 // knows. It takes two crews that look alike to one viewer, wherever their canoes are and whatever
-// the others sense, and does the same thing to both. The server never calls this code.
+// the others have sensed, and does the same thing to both. The server never calls this code.
 part of crew
 
 pub proof fn no_event_leaks(a: Crew, b: Crew, viewer: PlayerId, actor: PlayerId, event: Event) {
@@ -19,6 +19,12 @@ pub proof fn no_event_leaks(a: Crew, b: Crew, viewer: PlayerId, actor: PlayerId,
     :leave => leaving_is_safe(a, b, viewer, actor)
     :act(:steer(_), _, _) => voting_is_safe(a, b, viewer, actor, event)
     :act(:hurry, _, _) => hurrying_is_safe(a, b, viewer, actor, event)
+    :act(:log, _, _) => logging_is_safe(a, b, viewer, actor, event)
+    :act(:point(_), _, _) => { prove leaks_nothing(a, first, second, viewer) }
+    :act(:share, _, _) => { prove leaks_nothing(a, first, second, viewer) }
+    :act(:ask(_), _, _) => { prove leaks_nothing(a, first, second, viewer) }
+    :act(:plot(_), _, _) => { prove leaks_nothing(a, first, second, viewer) }
+    :act(:look, _, _) => { prove leaks_nothing(a, first, second, viewer) }
     :act(action, _, _) => {
       prove leaks_nothing(a, first, second, viewer) by { cases action }
     }
@@ -68,6 +74,19 @@ pub fn setting_out_leaks_nothing(
   )
 }
 
+// Nobody sets out with a past, so two such crews that feel alike also remember alike.
+pub fn setting_out_clears_memories(crew: Crew, voyage: Voyage) -> ProofOnly<Bool> fails nothing {
+  claim result
+
+  var embarked = copy crew
+  _ = embarked.embark(voyage)
+  proof_only(
+    every member in embarked.members {
+      member.post is none or member.posted_at == voyage.log.size - 1
+    }
+  )
+}
+
 // Ashore, `sail` does nothing but that, so it can't give away the seed or the voyage that it makes.
 pub fn sailing_only_embarks(
   crew: Crew,
@@ -85,10 +104,14 @@ pub fn sailing_only_embarks(
 }
 
 spec fn look_alike(a: Crew, b: Crew, viewer: PlayerId) -> Bool {
-  a.is_at_sea() and b.is_at_sea() and know_alike(a, b) and feel_alike(a, b, viewer)
+  a.is_at_sea()
+    and b.is_at_sea()
+    and know_alike(a, b)
+    and feel_alike(a, b, viewer)
+    and remember_alike(a, b, viewer)
 }
 
-// The whole crew knows the posts, the votes, the chart and the log.
+// The whole crew knows the posts, the votes, the chart and the log, with its marks.
 spec fn know_alike(a: Crew, b: Crew) -> Bool {
   a.members == b.members
     and a.empty_posts == b.empty_posts
@@ -102,6 +125,22 @@ spec fn know_alike(a: Crew, b: Crew) -> Bool {
 spec fn feel_alike(a: Crew, b: Crew, player: PlayerId) -> Bool {
   every member in a.members {
     if member.id == player and member.post is some(sense) { sense_alike(a, b, sense) }
+  }
+}
+
+// The player has sensed the same in each watch at their post. Since no event may spoil that, a new
+// post can't come with any watch but the new one.
+spec fn remember_alike(a: Crew, b: Crew, player: PlayerId) -> Bool {
+  a.voyage is some(one) and b.voyage is some(other) and every member in a.members {
+    if member.id == player and member.post is some(sense) {
+      sensed_alike(one, other, sense, member.posted_at)
+    }
+  }
+}
+
+spec fn sensed_alike(one: Voyage, other: Voyage, sense: Sense, since: Size) -> Bool {
+  every at in since..min(one.log.size, other.log.size) {
+    one.observed_in(at, sense) == other.observed_in(at, sense)
   }
 }
 

@@ -54,6 +54,26 @@ proof fn hurrying_is_safe(a: Crew, b: Crew, viewer: PlayerId, actor: PlayerId, e
   tally_is_safe(a, b, viewer, news, :agreed(heading), first, second)
 }
 
+proof fn logging_is_safe(a: Crew, b: Crew, viewer: PlayerId, actor: PlayerId, event: Event) {
+  require look_alike(a, b, viewer), event is :act(:log, _, _)
+  require effect(a, actor, event) returns _ and effect(b, actor, event) returns _
+  claim leaks_nothing(a, effect(a, actor, event), effect(b, actor, event), viewer)
+
+  if actor != viewer { return }
+  member = a.member(actor) else return
+  if a.voyage is some(one) and b.voyage is some(other) { same_log(one, other, member) }
+}
+
+proof fn same_log(one: Voyage, other: Voyage, member: Member) {
+  require one.log == other.log and one.outcome() == other.outcome()
+  require if member.post is some(sense) { sensed_alike(one, other, sense, member.posted_at) }
+  claim own_log(one, member) == own_log(other, member)
+
+  prove every at in 0..one.log.size {
+    unshared_sign(one, member, at) == unshared_sign(other, member, at)
+  }
+}
+
 proof fn tally_is_safe(
   a: Crew,
   b: Crew,
@@ -67,9 +87,71 @@ proof fn tally_is_safe(
   claim leaks_nothing(a, first, second, viewer)
 
   same_briefing(first.crew, second.crew, viewer)
+  if tally is :agreed(heading) and first.reply is :told(one) and second.reply is :told(other) {
+    same_memories(
+      a,
+      b,
+      viewer,
+      heading,
+      first.crew,
+      second.crew,
+      one[news.size..],
+      other[news.size..],
+    )
+  }
+
   if first.reply is :told(one) and second.reply is :told(other) {
     prove one == news + one[news.size..]
     prove other == news + other[news.size..]
+  }
+}
+
+proof fn same_memories(
+  a: Crew,
+  b: Crew,
+  viewer: PlayerId,
+  heading: Point,
+  first: Crew,
+  second: Crew,
+  one: [Message],
+  other: [Message],
+) {
+  require look_alike(a, b, viewer),
+    sails_on(a, first, heading, one),
+    sails_on(b, second, heading, other)
+  claim if first.is_at_sea() and second.is_at_sea() and feel_alike(first, second, viewer) {
+    remember_alike(first, second, viewer)
+  }
+
+  if not (first.is_at_sea() and second.is_at_sea() and feel_alike(first, second, viewer)) { return }
+  (some(a_voyage), some(b_voyage), some(first_voyage), some(second_voyage)) =
+    (a.voyage, b.voyage, first.voyage, second.voyage) else return
+  prove only_gains_posts(without_votes(a.members), first.members, a_voyage.log.size)
+  prove every i in 0..first.members.size {
+    if first.members[i].id == viewer and first.members[i].post is some(sense) {
+      sensed_alike(first_voyage, second_voyage, sense, first.members[i].posted_at)
+    }
+  } by {
+    if first.members[i].post is some(sense) {
+      same_signs(a_voyage, b_voyage, first_voyage, second_voyage, sense, first.members[i].posted_at)
+    }
+  }
+}
+
+proof fn same_signs(
+  one: Voyage,
+  other: Voyage,
+  one_later: Voyage,
+  other_later: Voyage,
+  sense: Sense,
+  since: Size,
+) {
+  require one_later.carries_on(one), other_later.carries_on(other)
+  require one.log.size == other.log.size,
+    one_later.log.size == other_later.log.size == one.log.size + 1
+  claim if sensed_alike(one, other, sense, since)
+      and one_later.observe(sense) == other_later.observe(sense) {
+    sensed_alike(one_later, other_later, sense, since)
   }
 }
 

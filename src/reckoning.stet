@@ -15,6 +15,11 @@ pub data Mark { name: Text, square: Square }
 pub data Watch { heading: Point, clues: List<Clue> = [], marks: List<Mark> = [] }
 
 pub fn Watch.mark_of(self, name: Str) -> Square? {
+  claim match result {
+    some(square) => any mark in @marks { mark.name == name and mark.square == square }
+    none => every mark in @marks { mark.name != name }
+  }
+
   @marks.first_where(mark => mark.name == name)?.square
 }
 
@@ -42,6 +47,19 @@ pub spec fn is_possible(
   square: Square,
 ) -> Bool {
   could_reach(sea, earlier, heading, square) and explains(sea, square, heading, clues)
+}
+
+// Whether some run of currents leads from `start` to this canoe, on the headings of these watches.
+pub spec fn could_drift(start: Square, watches: [Watch], canoe: Canoe) -> Bool {
+  last = watches.last() else return canoe.place == start
+  any before: Canoe {
+    could_drift(start, watches[..watches.size - 1], before)
+      and leads_to(before, last.heading, canoe)
+  }
+}
+
+pub spec fn is_in_reach(start: Square, watches: [Watch], square: Square) -> Bool {
+  any canoe: Canoe { could_drift(start, watches, canoe) and canoe.place == square }
 }
 
 pub spec fn leads_to(before: Canoe, heading: Point, after: Canoe) -> Bool {
@@ -80,8 +98,17 @@ fn reachable(sea: Ocean, log: [Watch], heading: Point) -> List<Square> {
 // The squares that some run of currents leads to from `start`, on the headings of these watches.
 // Their clues play no part.
 pub fn in_reach(start: Square, watches: [Watch]) -> List<Square> {
+  claim every square: Square { result.has(square) == is_in_reach(start, watches, square) }
+
   var canoes = Point.all.map(current => Canoe { place: start, current })
-  for watch in watches { canoes = spread(canoes, watch.heading) }
+  for at, watch in watches {
+    invariant every canoe: Canoe {
+      canoes.has(canoe) == could_drift(start, watches[..at], canoe)
+    }
+
+    canoes = spread(canoes, watch.heading)
+  }
+
   Set.of(canoes.map(canoe => canoe.place)).keys()
 }
 

@@ -3,7 +3,9 @@ import random { Rng }
 import ./compass { Point, Turn }
 import ./grid { Square }
 import ./ocean { Ocean }
-import ./reckoning { Clue, Mark, Watch, could_be, explains, is_possible, leads_to }
+import ./reckoning {
+  Clue, Mark, Watch, could_be, could_drift, explains, is_in_reach, is_possible, leads_to,
+}
 import ./refusal { Refusal }
 import ./sailing { Canoe }
 import ./senses { Observation, Sense }
@@ -36,7 +38,7 @@ pub type Voyage {
 // The first watch is sailed straight for the goal, so the crew begins out of sight of home.
 pub fn Voyage.new(take sea: Ocean, current: Point, take turns: List<Turn>) -> Voyage {
   require turns.size == max_watches, sea.home != sea.goal
-  claim result.log.size == 1 and result.log[0].clues.is_empty()
+  claim result.log.size == 1 and result.log[0].clues.is_empty() and result.log[0].marks.is_empty()
 
   heading = sea.home.bearing_to(sea.goal)
   start = Canoe { place: sea.home, current }
@@ -45,7 +47,7 @@ pub fn Voyage.new(take sea: Ocean, current: Point, take turns: List<Turn>) -> Vo
 }
 
 pub fn invent(seed: u64) -> Voyage {
-  claim result.log.size == 1 and result.log[0].clues.is_empty()
+  claim result.log.size == 1 and result.log[0].clues.is_empty() and result.log[0].marks.is_empty()
 
   // Some course makes landfall by the tenth watch.
   claim any watch in 2..11 { result.can_land_in(watch) }
@@ -135,6 +137,13 @@ pub fn Voyage.observed_in(self, at: Size, sense: Sense) -> Observation {
   senses.observe(@sea, sense, @track[at + 1].place, @log[at].heading)
 }
 
+// This is the same voyage, with the same track and headings, and perhaps more of them.
+pub spec fn Voyage.carries_on(self, earlier: Voyage) -> Bool {
+  @sea == earlier.sea and earlier.log.size <= @log.size and every at in 0..earlier.log.size {
+    @track[at + 1] == earlier.track[at + 1] and @log[at].heading == earlier.log[at].heading
+  }
+}
+
 // This is the only way into the log for an observation.
 pub fn Voyage.share(edit self, teller: Str, sense: Sense) -> Clue fails Refusal {
   claim succeeds
@@ -161,12 +170,22 @@ pub fn Voyage.share(edit self, teller: Str, sense: Sense) -> Clue fails Refusal 
 // A name has one mark in a watch, which keeps its place in the list when it's moved.
 pub fn Voyage.mark(edit self, name: Str, square: Square) {
   require @outcome() is none
+  claim @sea == old @sea and @track == old @track and @turns == old @turns
+  claim @log == (old @log).with_item_at(@log.size - 1, Watch {
+    ..(old self).watch(),
+    marks: with_mark((old self).watch().marks, Mark { name, square }),
+  })
 
   edit marks = @log[@log.size - 1].marks
   match marks.find_where(mark => mark.name == name) {
     some(at) => marks[at].square = square
     none => marks.push(Mark { name, square })
   }
+}
+
+pub spec fn with_mark(marks: [Mark], made: Mark) -> [Mark] {
+  at = marks.find_where(mark => mark.name == made.name) else return marks + [made]
+  marks.with_item_at(at, made)
 }
 
 pub fn Voyage.sail(edit self, heading: Point) {
@@ -225,4 +244,23 @@ proof fn track_is_possible(voyage: Voyage, watches: Int) {
   claim could_be(voyage.sea, voyage.log[..watches], voyage.track[watches])
 
   if watches > 0 { track_is_possible(voyage, watches - 1) }
+}
+
+// Where the canoe was in the watch with this number, or at home for 0. Only proofs can ask.
+pub spec fn Voyage.was_at(self, watch: Int, square: Square) -> Bool {
+  0 <= watch < @track.size and @track[watch].place == square
+}
+
+pub proof fn the_canoe_is_in_reach(voyage: Voyage, watch: Int, start: Square, place: Square) {
+  require voyage.was_at(watch, start), voyage.was_at(voyage.log.size, place)
+  claim is_in_reach(start, voyage.log[watch..], place)
+
+  track_is_a_drift(voyage, watch, voyage.log.size)
+}
+
+proof fn track_is_a_drift(voyage: Voyage, from: Int, to: Int) {
+  require 0 <= from <= to <= voyage.log.size
+  claim could_drift(voyage.track[from].place, voyage.log[from..to], voyage.track[to])
+
+  if to > from { track_is_a_drift(voyage, from, to - 1) }
 }
