@@ -148,8 +148,6 @@ fn give_out_posts(take members: List<Member>, watch_at: Size) -> (List<Member>, 
 
   if members.all(member => member.post is not none) { return (members, []) }
   for sense in Sense.all {
-    invariant only_gains_posts(old members, members, watch_at)
-
     if keeper_of(members, sense) is not none { continue }
     edit member = members.first_where(each => each.post is none) else break
     member.post = sense

@@ -68,10 +68,6 @@ proof fn same_log(one: Voyage, other: Voyage, member: Member) {
   require one.log == other.log and one.outcome() == other.outcome()
   require if member.post is some(sense) { sensed_alike(one, other, sense, member.posted_at) }
   claim own_log(one, member) == own_log(other, member)
-
-  prove every at in 0..one.log.size {
-    unshared_sign(one, member, at) == unshared_sign(other, member, at)
-  }
 }
 
 proof fn tally_is_safe(
@@ -126,7 +122,6 @@ proof fn same_memories(
   if not (first.is_at_sea() and second.is_at_sea() and feel_alike(first, second, viewer)) { return }
   (some(a_voyage), some(b_voyage), some(first_voyage), some(second_voyage)) =
     (a.voyage, b.voyage, first.voyage, second.voyage) else return
-  prove only_gains_posts(without_votes(a.members), first.members, a_voyage.log.size)
   prove every i in 0..first.members.size {
     if first.members[i].id == viewer and first.members[i].post is some(sense) {
       sensed_alike(first_voyage, second_voyage, sense, first.members[i].posted_at)
