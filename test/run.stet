@@ -22,15 +22,20 @@ fn main() {
     clients.push(client)
   }
 
+  // Half of the crews make every mark that they can. The rest make none, for the largest plots.
   for watch in 1..12 {
-    for client in clients {
-      _ = read_until(client, "--- Watch {watch}:")
-      client.add("steer {if watch % 2 == 0 { "n" } else { "s" }}\n".bytes)
+    for player, client in clients {
+      heard = read_until(client, "--- Watch {watch}:")
+      if watch > 1 and not heard.contains(" in reach, and the signs fit ") { panic("no plot") }
+      if player < 100 { client.add("point a1\n".bytes) }
+      client.add("plot\nlog\nsteer {if watch % 2 == 0 { "n" } else { "s" }}\n".bytes)
     }
   }
 
-  for client in clients {
-    if not read_until(client, "To go again").contains("Watch 12 (l)") { panic("no review") }
+  for player, client in clients {
+    review = read_until(client, "To go again")
+    if not review.contains("Watch 12 (l)") { panic("no review") }
+    if review.contains("player{player} 0 of 11") != (player < 100) { panic("wrong exact marks") }
   }
 
   // On Windows, :term is a kill.
