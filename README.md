@@ -40,16 +40,21 @@ Start the server with `--seed 7` to get the same voyage every time. There are no
 - Each band of three rows has its own star, which rises in the east.
 - There are birds exactly when land is within three squares. They nest on an island, and elsewhere fly on the compass point that leads most directly to the nearest one. Among equally near islands, that's the northernmost, and among those the westernmost.
 - A sign depends only on the square, the heading, where the islands are and where the swells come from.
-- The mark that a sign's chart picks for a square agrees with what's sensed there, on any heading.
+- The symbol that a sign's chart picks for a square agrees with what's sensed there, on any heading.
 
 **The voyage and its review**
 - In a watch the canoe sails two squares and drifts one, as far as the reef allows. A voyage ends in landfall exactly when the canoe is on or beside the goal, and is otherwise lost after twelve watches.
 - Every set of possible positions in the review includes the canoe's true place, before and after each clue.
-- Each set has exactly the squares that some run of currents could lead to, given the headings and the clues shared up to then. Nothing else narrows it.
+- Each set has exactly the squares that some run of currents could lead to, given the headings and the clues shared up to then. Nothing else narrows it, not even a mark.
 - A review exists exactly when the voyage is over.
 
+**Marks and the plot**
+- A voyage starts with no marks. At sea, nothing changes them but a `point` by a player with a post, which sets just that name's mark for this watch. A mark that's moved keeps its place in the list.
+- A plot starts from the name's latest mark in an earlier watch, or else from home. Its `o` and `x` squares are exactly those that some run of currents leads to from there, and the `o` squares are those of them that fit the signs that it's given.
+- If that mark was right, or the plot starts from home, the canoe is on an `o`, whoever's signs are used. That `plot` passes on the name that you typed, and all of your signs, is only tested.
+
 **Secrets** (src/privacy.stet)
-- From setting out until the voyage ends, all that's addressed to a player depends only on their own sign and on what the whole crew knows: the chart, the log, the posts, the votes, the commands given, and that they're still at sea. That covers `sail` itself, boarding, leaving, every command of a crew, and their refusals.
+- From setting out until the voyage ends, all that's addressed to a player depends only on the signs that they've sensed since they last boarded, and on what the whole crew knows: the chart, the shared clues, the marks, the posts, the votes, the commands given, and that they're still at sea. That covers `sail` itself, boarding, leaving, every command of a crew, including `plot` and `log`, and their refusals.
 - No player can share what another member of the crew senses.
 - That holds for those who have left, too. Within a watch, no sign passes to a deckhand or to another player, whoever leaves or boards, and `ask` can give away only a deckhand's sign.
 
@@ -61,7 +66,7 @@ Start the server with `--seed 7` to get the same voyage every time. There are no
 ### Where the proofs stop
 
 - They cover calls that return. That nothing panics is only tested.
-- They end at observations, squares and marks, and don't say that the printed text is right.
+- They end at observations, squares and symbols, and don't say that the printed text is right.
 - The proof about secrets ends at the messages that a crew addresses to its players. It says nothing of delivering them or of timing, and a quick reply to `sail` is a weak hint of a following current.
 - It also takes the currents to be unrelated to the chart, though one seed makes both, and anyone who knows the seed knows the voyage. A short `--seed`, such as a date, can be found from the chart in seconds. Without `--seed` there are 2^64 to try.
 - The proofs about votes take the player to be still aboard. That nobody else can get them disconnected is only tested, and a flood can still drop a very slow connection.
@@ -72,7 +77,8 @@ Each voyage is checked as it's invented, and thrown away unless it can be won. I
 
 ## What's only tested
 
-- **The printed text.** Tests on generated oceans and voyages read it back: every square of each sign's chart, with its legend, and which way the birds fly from it; what's noticed, shared, logged and matched in each watch; and the review's track, bars, counts and ending, and every square of each watch's chart.
+- **The printed text.** Tests on generated oceans and voyages read it back: every square of each sign's chart, with its legend, and which way the birds fly from it; what's noticed, shared, logged and matched in each watch; every square of a plot, with its letters and counts; and the review's track, bars, counts and ending, what it says of each mark, and every square of each watch's chart.
+- **The "you alone" lines.** A log has just the signs that its reader was told and didn't share, whoever comes or goes. After the voyage, where the proof about secrets stops, they still go to nobody else.
 - **Delivery.** Each connection gets just what its own crew addressed to it. A player who falls behind is told that lines were skipped, and plays on.
 - **Variety.** Without `--seed`, voyages differ. The current may flow any way, whatever the swells, and usually holds.
-- Reading commands, laying out islands, giving out seats and posts, that a deckhand answers, that a lost connection counts as leaving, and slow, silent or racing players.
+- Reading commands, which plots are refused, laying out islands, giving out seats and posts, that a deckhand answers, that a lost connection counts as leaving, and slow, silent or racing players.
