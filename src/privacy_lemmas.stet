@@ -54,6 +54,7 @@ proof fn hurrying_is_safe(a: Crew, b: Crew, viewer: PlayerId, actor: PlayerId, e
   tally_is_safe(a, b, viewer, news, :agreed(heading), first, second)
 }
 
+// The log is the one reply that draws on a player's past signs.
 proof fn logging_is_safe(a: Crew, b: Crew, viewer: PlayerId, actor: PlayerId, event: Event) {
   require look_alike(a, b, viewer), event is :act(:log, _, _)
   require effect(a, actor, event) returns _ and effect(b, actor, event) returns _
@@ -102,6 +103,7 @@ proof fn tally_is_safe(
   }
 }
 
+// Sailing on leaves the past as it was, and adds just the new watch to what a player may recall.
 proof fn same_memories(
   a: Crew,
   b: Crew,
