@@ -1,7 +1,7 @@
 # Notes
 
 ## Open questions about the spec
-None.
+- Should a crewmate be able to `ask` for or `take` my old post in the watch in which I traded it away? The ticket for `take` says that its deckhand "can be asked or traded with like any other", but that would tell them an observation that I never shared, against rule 4. Rule 4 is kept: until the next watch, or until that sign is shared, they're refused.
 
 ## Rules that must always hold
 1. What I sense is true: it follows from the canoe's place and heading, and an island between me and a swell blocks it.
@@ -14,6 +14,8 @@ None.
 8. Given a square and a heading, I can work out every sign from the chart and the rules.
 9. If the mark that a plot starts from was right, or it starts from home, the canoe is on an `o`.
 10. No plot, log or review tells me anything of an observation, past or present, that was neither mine nor shared, beyond what the true track shows after the voyage.
+11. No two players have the same post, and a refused `take` changes nothing.
+12. My "you alone" lines are exactly the unshared signs that I've been told on this voyage since I last boarded, whichever posts I had.
 
 ## Other rules
 The game's `rules` and `help` pages (src/help.stet) give the rules of play. These are the rest.
@@ -25,17 +27,20 @@ The game's `rules` and `help` pages (src/help.stet) give the rules of play. Thes
 - The first watch is sailed toward the goal with no vote, and counts as one of the twelve. Landfall in the twelfth counts, but passing the goal partway through a watch doesn't.
 - A crew that knew the currents could always arrive within ten watches. The review doesn't use that fact.
 - A lee outweighs a bend, and bends from both sides cancel.
-- `match` uses your own observation and this watch's shared clues, and nothing from earlier watches.
+- `match` uses your own observation and this watch's shared clues, and nothing from earlier watches. In the watch of your trade, it uses both of your observations. It lists each sign once.
 - `point` is free, and makes your mark for this watch, in place of any that you'd made in it. Someone with no post is announced, but makes no mark and replaces none.
 - Marks go by name, and stay when a player leaves. A new voyage starts with none. The whole crew sees them, in `log` and `look`, in the order in which they were first made.
 - `plot` is free, and for you alone. It starts from your latest mark in an earlier watch, or else from home. A square is in reach if some run of currents, the first of which may flow any way, leads there on the headings sailed since.
 - A square in reach is `o` if it fits the signs that `match` would use, and otherwise `x`. With no signs, all fit. If none fits, the plot says that the mark was wrong. Your marks of earlier watches show as their letters, unless an `o` or `x` hides them.
 - `plot NAME` uses their marks and your signs, and they aren't told. It's refused if the name is neither aboard nor on a mark of this voyage. Any `plot` is refused ashore.
-- Under each watch, `log` has the shared clues, then your own observation as "you alone" if you didn't share it, and then the marks. The watch that ends a voyage has no such line, since nobody is told a sign in it.
+- Under each watch, `log` has the shared clues, then your own observation as "you alone" if it wasn't shared, and then the marks. The watch of your trade can have two, with the old post's first. The watch that ends a voyage has no such line, since nobody is told a sign in it.
 - Your "you alone" lines stay yours after the voyage, until the next begins. They're gone once you leave, even if you board again, since anyone could take your name.
 - After a watch's clues, the review says of each mark that it was exact, or how many squares off, with diagonal steps as 1. It adds "and ruled out" if the square wasn't possible after that watch's last clue. If there were marks, it counts each name's exact ones just before the ending, in the order of their first marks.
 - A sign can be shared once in a watch.
-- Posts go in order of boarding: long swell, stars, birds, cross swell. Players trade posts only among themselves, in rotation for each new voyage, which any member may begin.
+- Posts go in order of boarding: long swell, stars, birds, cross swell. They rotate among the players for each new voyage, which any member may begin, as if nobody had traded.
+- `take SIGN` trades your post for a deckhand's at once. The crew is told, and you're given the new post's sign, even if it's been shared. It costs no share, and leaves your vote and marks alone. `share` and `look` go by the new post, which is yours until you leave or the voyage ends.
+- You may trade once in a voyage, and count as a new player if you leave and board again. `take` is refused ashore, with no post, after your trade, or for a post that isn't a deckhand's, such as an empty one.
+- A deckhand takes over the post that you traded away. In that watch, while its sign is unshared, only you can `ask` for it, which shares it, and nobody can `take` it. The others' `look` says so. If you leave then, it's empty, like your new post.
 - When a player with a post leaves at sea, by `leave`, `quit` or a lost connection, that post is empty for the rest of the watch, even if they board again. `look` shows it as empty, and `ask` for it is refused. A clue that they'd shared stays. A player or a deckhand takes the post in the next watch or voyage, which is at once if the leaving completes the vote.
 - Someone who boards at sea votes at once, and gets a post in the next watch.
 - A vote can be changed until the canoe sails. A tie waits. From 90 seconds after a watch's first vote, any voter may `hurry`: the heading with the most votes is sailed, or theirs in a tie.
