@@ -15,6 +15,7 @@ pub type Action =
   | sail
   | share
   | ask(Sense)
+  | trade(Sense)
   | point(Square)
   | steer(Point)
   | hurry
@@ -41,7 +42,8 @@ pub fn parse(line: [u8]) -> Command fails Refusal {
     ["sail"] => :aboard(:sail)
     ["share"] => :aboard(:share)
     ["ask", sense] => :aboard(:ask(parse_sense(sense)))
-    ["ask", ..] => fail Refusal.bad_sense
+    ["take", sense] => :aboard(:trade(parse_sense(sense)))
+    ["ask" | "take", ..] => fail Refusal.bad_sense
     ["point", label] => :aboard(:point(Square.from_label(label) else fail Refusal.bad_square))
     ["point", ..] => fail Refusal.bad_square
     ["steer", point] => :aboard(:steer(Point.from_name(point) else fail Refusal.bad_heading))

@@ -10,6 +10,9 @@ expect parse("steer up") fails :bad_heading
 expect parse("chart cross") == :aboard(:chart(:cross_swell))
 expect parse("chart clouds") fails :bad_sense
 expect parse("ask stars") == :aboard(:ask(:star))
+expect parse("TAKE Birds") == :aboard(:trade(:birds))
+expect parse("take") fails :bad_sense
+expect parse("take birds cross") fails :bad_sense
 expect parse("point K7") == :aboard(:point(Square { column: 10, row: 6 }))
 expect parse("point K70") fails :bad_square
 expect parse("plot") == :aboard(:plot(none)) and parse("Plot BO") == :aboard(:plot("bo"))

@@ -26,8 +26,13 @@ data Member {
   name: Name,
   post: Sense? = none,
   posted_at: Size = 0,  // The position in the log of their first watch at that post.
+  old_post: OldPost? = none,
   vote: Point? = none,
 }
+
+// The post that a member traded away on this voyage. Their last watch at it was their first at the
+// new one.
+data OldPost { sense: Sense, posted_at: Size }
 
 pub type Crew {
   members: List<Member> = [],
@@ -72,6 +77,7 @@ pub fn Crew.join(edit self, id: PlayerId, name: Name) -> List<Message> fails Ref
 pub fn Crew.leave(edit self, id: PlayerId) -> List<Message> {
   member = @members.remove(@seat_of(id))
   if member.post is some(sense) { @empty_posts.push(sense) }
+  if @old_secret(member) is some(sense) { @empty_posts.push(sense) }
   to_all(@members, words.leaves(member.name)) + @sail_if_agreed()
 }
 
@@ -93,7 +99,8 @@ pub fn Crew.act(
     :say(text) => @say(member, text)
     :sail => @set_out(seed)
     :share => @share(member)
-    :ask(sense) => @ask_deckhand(sense)
+    :ask(sense) => @ask_deckhand(member, sense)
+    :trade(sense) => @trade(member, sense)
     :point(square) => @point(member, square)
     :steer(heading) => @vote(member, heading, now)
     :hurry => @hurry(member, now)
@@ -154,7 +161,7 @@ fn give_out_posts(take members: List<Member>, watch_at: Size) -> (List<Member>, 
     member.posted_at = watch_at
   }
 
-  announcement = to_all(members, roll_call(members, []))
+  announcement = to_all(members, roll_call(members, [], []))
   (members, announcement)
 }
 
@@ -170,12 +177,40 @@ fn Crew.share(edit self, member: Member) -> List<Message> fails Refusal {
   @announce(member.name, member.post else fail Refusal.no_post)
 }
 
-// Deckhands keep the posts that no player has had in this watch, and speak only when asked.
-fn Crew.ask_deckhand(edit self, sense: Sense) -> List<Message> fails Refusal {
+// Deckhands keep the posts that are neither a player's nor empty, and speak only when asked.
+fn Crew.ask_deckhand(edit self, member: Member, sense: Sense) -> List<Message> fails Refusal {
   if not @is_at_sea() { fail Refusal.not_at_sea }
   if keeper_of(@members, sense) is not none { fail Refusal.not_a_deckhand }
   if @empty_posts.has(sense) { fail Refusal.empty_post }
+  if @kept_from(member).has(sense) { fail Refusal.just_traded }
   @announce("a deckhand", sense)
+}
+
+fn Crew.trade(edit self, member: Member, sense: Sense) -> List<Message> fails Refusal {
+  voyage = @at_sea()
+  post = member.post else fail Refusal.no_post
+  if member.old_post is not none { fail Refusal.already_traded }
+  if keeper_of(@members, sense) is not none { fail Refusal.post_taken }
+  if @empty_posts.has(sense) { fail Refusal.empty_post }
+  if @kept_from(member).has(sense) { fail Refusal.just_traded }
+
+  (watch_at, sensed) = (voyage.log.size - 1, notice(voyage, sense))
+  old_post = OldPost { sense: post, posted_at: member.posted_at }
+  @members[@seat_of(member.id)] = Member { ..member, post: sense, posted_at: watch_at, old_post }
+  to_all(@members, "{member.name} now reads {sense.title}.") + to_one(member.id, sensed)
+}
+
+// The sign that a member traded away in this watch, unless it's been shared. It's still their
+// observation, so its deckhand mustn't give it to anyone else.
+fn Crew.old_secret(self, member: Member) -> Sense? {
+  sense = (try member.old_post).sense
+  voyage = try @voyage
+  if member.posted_at != voyage.log.size - 1 or voyage.watch().is_shared(sense) { return none }
+  sense
+}
+
+fn Crew.kept_from(self, member: Member) -> List<Sense> {
+  @members.filter_map(other => if other.id == member.id { none } else { @old_secret(other) })
 }
 
 fn Crew.announce(edit self, teller: Str, sense: Sense) -> List<Message> fails Refusal {
@@ -312,7 +347,7 @@ fn briefing(voyage: Voyage, member: Member) -> Text {
   water = (voyages.max_watches - voyage.log.size).with_noun("more watch", "more watches")
   shares = voyage.shares_left().with_noun("share", "shares")
   sensed = match member.post {
-    some(sense) => "You alone notice: {words.observation(sense, voyage.observe(sense), heading)}."
+    some(sense) => notice(voyage, sense)
     none => "You can vote now, and you'll have a post in the next watch."
   }
 
@@ -320,10 +355,14 @@ fn briefing(voyage: Voyage, member: Member) -> Text {
   "--- {title}. Water for {water}, {shares} left. ---\n{sensed}"
 }
 
+fn notice(voyage: Voyage, sense: Sense) -> Text {
+  "You alone notice: {words.observation(sense, voyage.observe(sense), voyage.watch().heading)}."
+}
+
 fn Crew.look(self, member: Member) -> Text fails Refusal {
   voyage = @at_sea()
   marks = voyage.watch().marks.map(mark => "\n  {words.mark(mark)}").join("")
-  "{briefing(voyage, member)}\n{roll_call(@members, @empty_posts)}{marks}"
+  "{briefing(voyage, member)}\n{roll_call(@members, @empty_posts, @kept_from(member))}{marks}"
 }
 
 // The log as one member reads it, with what they alone noticed after each watch's shared clues.
@@ -341,7 +380,7 @@ fn unshared_sign(voyage: Voyage, member: Member, at: Size) -> Clue? {
   // Nobody is briefed on the watch that ends a voyage.
   is_ending = at == voyage.log.size - 1 and voyage.outcome() is not none
   if at < member.posted_at or is_ending { return none }
-  if voyage.log[at].clues.any(clue => clue.sense == sense) { return none }
+  if voyage.log[at].is_shared(sense) { return none }
   Clue { teller: "you alone", sense, observation: voyage.observed_in(at, sense) }
 }
 
@@ -376,7 +415,7 @@ fn known_signs(voyage: Voyage, member: Member) -> List<Clue> {
   known
 }
 
-fn roll_call(members: [Member], empty_posts: [Sense]) -> Text {
+fn roll_call(members: [Member], empty_posts: [Sense], withheld: [Sense]) -> Text {
   var lines = members.map(member => {
     post = if member.post is some(sense) { "reads {sense.title}" } else { "has just boarded" }
     vote = if member.vote is some(heading) { ", and would steer {heading.label()}" } else { "" }
@@ -386,6 +425,8 @@ fn roll_call(members: [Member], empty_posts: [Sense]) -> Text {
   for sense in Sense.all {
     if empty_posts.has(sense) {
       lines.push("  The post for {sense.title} is empty until the next watch.")
+    } else if withheld.has(sense) {
+      lines.push("  A deckhand reads {sense.title}, and will answer you in the next watch.")
     } else if keeper_of(members, sense) is none {
       lines.push("  A deckhand reads {sense.title}: ask {sense.word}")
     }

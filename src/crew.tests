@@ -167,9 +167,9 @@ fn lone_sailor(current: Point) -> Crew {
 }
 
 test "no command tells apart two places that feel the same" (action: Action) {
-  // One canoe is at G9 and the other at G11, under different stars. Asking and sailing on are the
-  // fair ways to learn more.
-  if action is :ask(_) | :steer(_) { return }
+  // One canoe is at G9 and the other at G11, under different stars. Asking, taking the stars and
+  // sailing on are the fair ways to learn more.
+  if action is :ask(_) | :trade(:star) | :steer(_) { return }
   replies = [Point.ne, Point.se].map(current => {
     var crew = lone_sailor(current)
     crew.act(PlayerId(0), action, 0, Clock.monotonic()) catch reason {

@@ -14,6 +14,8 @@ pub data Mark { name: Text, square: Square }
 // An entry in the log: the heading that was sailed, and the clues and marks from where that led.
 pub data Watch { heading: Point, clues: List<Clue> = [], marks: List<Mark> = [] }
 
+pub fn Watch.is_shared(self, sense: Sense) -> Bool { @clues.any(clue => clue.sense == sense) }
+
 pub fn Watch.mark_of(self, name: Str) -> Square? {
   claim match result {
     some(square) => any mark in @marks { mark.name == name and mark.square == square }

@@ -20,6 +20,9 @@ pub table Refusal  | message: Str {
   no_post          | "You'll have a post in the next watch."
   not_a_deckhand   | "A player reads that sign, and only they can tell it, with: share"
   empty_post       | "That post is empty, so nobody reads it until the next watch."
+  already_traded   | "You've already traded posts on this voyage."
+  post_taken       | "A player has that post, and you can only trade with a deckhand."
+  just_traded      | "A player read that sign in this watch, so it's theirs until the next."
   nothing_to_match | "You have no signs to go by in this watch."
   unknown_name     | "Name someone who's aboard or has a mark on this voyage, as in: plot bo"
   still_at_sea     | "The review comes when the voyage ends."
