@@ -369,19 +369,24 @@ fn Crew.look(self, member: Member) -> Text fails Refusal {
 fn own_log(voyage: Voyage, member: Member) -> List<Watch> {
   List.filled_by(voyage.log.size, at => {
     var watch = copy voyage.log[at]
-    if unshared_sign(voyage, member, at) is some(sign) { watch.clues.push(sign) }
+    watch.clues.extend(unshared_signs(voyage, member, at, "you alone"))
     watch
   })
 }
 
-fn unshared_sign(voyage: Voyage, member: Member, at: Size) -> Clue? {
-  sense = try member.post
-
+fn unshared_signs(voyage: Voyage, member: Member, at: Size, teller: Str) -> List<Clue> {
   // Nobody is briefed on the watch that ends a voyage.
-  is_ending = at == voyage.log.size - 1 and voyage.outcome() is not none
-  if at < member.posted_at or is_ending { return none }
-  if voyage.log[at].is_shared(sense) { return none }
-  Clue { teller: "you alone", sense, observation: voyage.observed_in(at, sense) }
+  if at == voyage.log.size - 1 and voyage.outcome() is not none { return [] }
+  unshared = member.posts_in(at).filter(sense => not voyage.log[at].is_shared(sense))
+  unshared.map(sense => Clue { teller, sense, observation: voyage.observed_in(at, sense) })
+}
+
+// The posts that a member had in the watch at this position in the log, the old one first.
+fn Member.posts_in(self, at: Size) -> List<Sense> {
+  var posts = List<Sense>()
+  if @old_post is some(first) and first.posted_at <= at <= @posted_at { posts.push(first.sense) }
+  if @post is some(sense) and @posted_at <= at { posts.push(sense) }
+  posts
 }
 
 // This only reads the chart for a member. Carrying the position between watches is their job.
@@ -405,14 +410,9 @@ fn Crew.draw_plot(self, member: Member, name: Str) -> Text fails Refusal {
   plot.draw(voyage.sea, voyage.log, name, known_signs(voyage, member))
 }
 
-// This watch's shared clues, and the member's own observation.
+// This watch's shared clues, and what else the member has sensed in it.
 fn known_signs(voyage: Voyage, member: Member) -> List<Clue> {
-  var known = copy voyage.watch().clues
-  if member.post is some(sense) {
-    known.push_unique(Clue { teller: member.name, sense, observation: voyage.observe(sense) })
-  }
-
-  known
+  voyage.watch().clues + unshared_signs(voyage, member, voyage.log.size - 1, member.name)
 }
 
 fn roll_call(members: [Member], empty_posts: [Sense], withheld: [Sense]) -> Text {

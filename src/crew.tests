@@ -29,18 +29,26 @@ test "whatever a crew does, nobody hears another's unshared observation" (
   var crew = Crew()
   for seat in 0..3 { _ = crew.join(PlayerId(seat), "p{seat}") }
   _ = crew.set_out(seed)
+  var owners = crew.owners()
   for (seat, move) in moves {
     _ = tasks.sleep(1m)
+    watch = crew.latest().log.size
     messages = crew.play(seat, move, seed) catch _ { continue }
     voyage = crew.latest()
+    owners = if voyage.log.size == watch { crew.with_new_owners(owners) } else { crew.owners() }
     for sense in Sense.all {
       secret = words.observation(sense, voyage.observe(sense), voyage.watch().heading)
       if words.log(voyage.log).contains(secret) { continue }
       for message in messages {
-        if message.text.contains(secret) { expect keeper_of(crew.members, sense)?.id == message.to }
+        if tells(message, voyage, secret) { expect owners.get(sense)?.id == message.to }
       }
     }
   }
+}
+
+// In a log, this skips the earlier watches, where a sign from an old post may read the same.
+fn tells(message: Message, voyage: Voyage, secret: Str) -> Bool {
+  (message.text.cut_text("Watch {voyage.log.size}: sailed").1 else message.text).contains(secret)
 }
 
 // The moves that change who is aboard, what's been shared, or the watch.
@@ -55,11 +63,16 @@ table move_for(change: Change) -> Move {
   :sail_on        => :all_steer(:n)
 }
 
-// The player who had each sign when the watch began. The rest are the deckhands'.
+// The first player to have each sign in this watch. The rest are the deckhands'.
 type Owners = Map<Sense, Member>
 
 fn Crew.owners(self) -> Owners {
   Map.of_pairs(@members.filter_map(member => (try member.post, member)))
+}
+
+fn Crew.with_new_owners(self, take owners: Owners) -> Owners {
+  for sense, owner in @owners() { _ = owners.get_or_insert(sense, owner) }
+  owners
 }
 
 test "whoever comes or goes, a sign belongs to one player or a deckhand for the whole watch" (

@@ -677,6 +677,73 @@ test "the crew hears of a trade, and only its maker can share the new sign" with
   })
 }
 
+test "match and plot use both of my signs, in the watch of the trade alone" with scenarios {
+  with_server(() => {
+    set_sail(["ann", "bo"])
+    plot = send("bo", "take cross\nplot").cut_text("{first_cross}.\n").1 else panic("bo traded")
+    expect showing("o", plot) == "S14" and mark_at(plot.lines(), at("U12")) == "x"
+
+    both = ":\n  bo: {first_star}\n  bo: {first_cross}\n"
+    matched = send("bo", "match")
+    expect plot.ends_with(both) and matched.ends_with(both)
+    expect ["S14", "U12"].map(label => mark_at(matched.lines(), at(label))) == ["o", ""]
+
+    all_steer(["ann", "bo"], "n")
+    for line in ["match", "plot"] { expect not send("bo", line).contains("star rises") }
+  })
+}
+
+test "my log keeps the signs from my old post, and has both in the watch of the trade"
+    with scenarios {
+  with_server(() => {
+    set_sail(["ann"])
+    _ = send("ann", "steer n\ntake stars\nsteer ne")
+    expect send("ann", "log").lines() == [
+      "Watch 1: sailed NW",
+      "  you alone: {first_swell}",
+      "Watch 2: sailed N",
+      "  you alone: {second_swell}",
+      "  you alone: {second_star}",
+      "Watch 3: sailed NE",
+      "  you alone: the Turtle star rises on the starboard bow",
+    ]
+    expect send("ann", "take birds") == refused(:already_traded)
+    expect send("ann", "ask swell")
+      == "Shared by a deckhand: the long swell runs true, dead astern (from SW). 9 shares left.\n"
+  })
+}
+
+test "a trade keeps my vote and mark, and a shared sign isn't listed twice" with scenarios {
+  with_server(() => {
+    set_sail(["ann", "bo"])
+    _ = send("ann", "ask birds\npoint S14\nsteer N")
+    expect send("ann", "take birds").ends_with("You alone notice: {first_birds}.\n")
+    expect send("ann", "match").ends_with(":\n  a deckhand: {first_birds}\n  ann: {first_swell}\n")
+    expect send("bo", "steer N").contains("--- Watch 2: we sailed N.")
+    _ = receive("ann")
+    expect send("ann", "log").lines()[..5] == [
+      "Watch 1: sailed NW",
+      "  a deckhand: {first_birds}",
+      "  you alone: {first_swell}",
+      "  ann pointed at S14",
+      "Watch 2: sailed N",
+    ]
+  })
+}
+
+test "a newcomer gets the post that was traded away, without its past signs" with scenarios {
+  with_server(() => {
+    set_sail(["ann", "bo"])
+    _ = send("ann", "take birds")
+    expect send("cy", "join tern cy\ntake cross").ends_with(refused(:no_post))
+    all_steer(["ann", "bo", "cy"], "n")
+    expect send("cy", "look").contains("  cy reads the long swell.\n")
+    expect send("cy", "log")
+      == "Watch 1: sailed NW\nWatch 2: sailed N\n  you alone: {second_swell}\n"
+    expect send("cy", "take cross").starts_with("cy now reads the cross swell.\n")
+  })
+}
+
 test "a refused trade says why, and doesn't use up the player's one trade" with scenarios {
   with_server(() => {
     board("tern", ["ann", "bo"])
