@@ -51,14 +51,15 @@ fn tells(message: Message, voyage: Voyage, secret: Str) -> Bool {
   (message.text.cut_text("Watch {voyage.log.size}: sailed").1 else message.text).contains(secret)
 }
 
-// The moves that change who is aboard, what's been shared, or the watch.
-type Change = board_or_leave | share | ask(Sense) | vote | sail_on
+// The moves that change who is aboard, their posts, what's been shared, or the watch.
+type Change = board_or_leave | share | ask(Sense) | trade(Sense) | vote | sail_on
 type Changes = List<(Seat, Change)> where it.size <= 40
 
 table move_for(change: Change) -> Move {
   :board_or_leave => :board_or_leave
   :share          => :act(:share)
   :ask(sense)     => :act(:ask(sense))
+  :trade(sense)   => :act(:trade(sense))
   :vote           => :act(:steer(:n))
   :sail_on        => :all_steer(:n)
 }
@@ -75,7 +76,11 @@ fn Crew.with_new_owners(self, take owners: Owners) -> Owners {
   owners
 }
 
-test "whoever comes or goes, a sign belongs to one player or a deckhand for the whole watch" (
+fn Crew.has_traded_away(self, owner: Member) -> Bool {
+  @members.any(member => member.id == owner.id and member.post is some(now) and now != owner.post)
+}
+
+test "whoever comes, goes or trades, a player's sign is theirs for the watch unless they share it" (
   seed: u64,
   last_seat: Seat,
   changes: Changes,
@@ -83,65 +88,96 @@ test "whoever comes or goes, a sign belongs to one player or a deckhand for the 
   var crew = Crew()
   for seat in 0..=min(last_seat, 3) { _ = crew.join(PlayerId(seat), "p{seat}") }
   _ = crew.set_out(seed)
-  var owners = crew.owners()
+  var owners = crew.owners(), traders = Set<PlayerId>()
   for (seat, change) in changes {
-    watch = crew.latest().log.size
+    (before, id) = (copy crew, PlayerId(seat))
     messages = crew.play(seat, move_for(change), seed) catch _ { continue }
+    if messages.any(message => message.text.contains(" now reads ")) { traders.add(id) }
+    traders.retain(trader => crew.is_at_sea() and crew.members.any(member => member.id == trader))
     if not crew.is_at_sea() { continue }
-    if crew.latest().log.size != watch { owners = crew.owners() }
-    expect_secrets_kept(crew, owners, messages)
-    for member in crew.members { try_prying(crew, owners, member.id) }
+    if crew.latest().log.size != before.latest().log.size { owners = crew.owners() }
+    expect_secrets_kept(before, crew, owners, id, messages)
+
+    // A sign that's been both traded away and shared is a deckhand's like any other.
+    owners = crew.with_new_owners(owners)
+    watch = crew.latest().watch()
+    owners.retain((sense, owner) => not (crew.has_traded_away(owner) and watch.is_shared(sense)))
+    for member in crew.members {
+      try_prying(crew, owners, member.id, member.post is not none and not traders.has(member.id))
+    }
   }
 }
 
-// Tries each way to learn a sign, on a copy of the crew. Just the deckhands' can be asked for.
-fn try_prying(crew: Crew, owners: Owners, id: PlayerId) {
+// Tries each way to learn a sign, on a copy of the crew. Just the deckhands' can be asked for or
+// taken, though a player can ask for the one that they traded away.
+fn try_prying(crew: Crew, owners: Owners, id: PlayerId, may_trade: Bool) {
   voyage = crew.at_sea()
+  open = Sense.all.filter(sense => {
+    owner = owners.get(sense) else return true
+    owner.id == id and crew.has_traded_away(owner)
+  })
+
   plots = crew.members.map(member => Action.plot(member.name))
-  for action in Sense.all.map(sense => Action.ask(sense))
+  for action in Sense.all.flat_map(sense => [Action.ask(sense), Action.trade(sense)])
       + plots
       + [:share, :look, :match_signs, :log] {
     var after = copy crew
     messages = after.act(id, action, 0, Clock.monotonic()) catch _ { [] }
-    expect_secrets_kept(after, owners, messages)
+    expect_secrets_kept(crew, after, owners, id, messages)
+    if action is :trade(sense) { expect (after != crew) == (open.has(sense) and may_trade) }
     if action is :ask(sense) {
       is_news = voyage.watch().clues.all(clue => clue.sense != sense)
-      expect (after != crew) == (not owners.has(sense) and is_news and voyage.shares_left() > 0)
+      expect (after != crew) == (open.has(sense) and is_news and voyage.shares_left() > 0)
     }
 
     if action == :look {
-      expect Sense.all.filter(sense => messages[0].text.contains("ask {sense.word}"))
-        == Sense.all.filter(sense => not owners.has(sense))
+      expect Sense.all.filter(sense => messages[0].text.contains("ask {sense.word}")) == open
     }
   }
 }
 
-fn expect_secrets_kept(crew: Crew, owners: Owners, messages: [Message]) {
-  voyage = crew.at_sea()
-  for sense, owner in owners {
-    expect voyage.watch().clues.all(clue => clue.sense != sense or clue.teller == owner.name)
+fn expect_secrets_kept(
+  before: Crew,
+  after: Crew,
+  owners: Owners,
+  actor: PlayerId,
+  messages: [Message],
+) {
+  voyage = after.at_sea()
+  for sense, owner in after.with_new_owners(owners) {
+    for clue in voyage.watch().clues {
+      if clue.sense != sense or before.latest().watch().clues.has(clue) { continue }
+      expect actor == owner.id
+      expect clue.teller == if after.has_traded_away(owner) { "a deckhand" } else { owner.name[..] }
+    }
+
     secret = words.observation(sense, voyage.observe(sense), voyage.watch().heading)
     if words.log(voyage.log).contains(secret) { continue }
-    expect messages.all(message => message.to == owner.id or not message.text.contains(secret))
+    expect messages.all(message => message.to == owner.id or not tells(message, voyage, secret))
   }
 }
 
-// What each player has been told and hasn't shared, since they boarded or the voyage began.
-type Diaries = Map<PlayerId, List<Text>>
+// The signs that a player has been told alone, and those that they've heard shared, since they
+// boarded or the voyage began. Each has its watch's title.
+data Diary { title: Text = "", told: List<Text> = [], shared: List<Text> = [] }
+type Diaries = Map<PlayerId, Diary>
 
 // This goes by nothing but the messages that the players get.
 fn note_down(edit diaries: Diaries, messages: [Message]) {
   for message in messages {
-    edit diary = diaries.get_or_insert(message.to, [])
-    if message.text.contains("We set out for") { diary.clear() }
-    if message.text.starts_with("Shared by p{Int(message.to)}:") { _ = diary.pop() }
-    if message.text.cut_text("You alone notice: ") is (title, some(sign)) {
-      diary.push("{title.trim_chars(title_edges).cut(':').0}: {sign.trim_suffix(".")}")
+    edit diary = diaries.get_or_insert(message.to, Diary {})
+    text = message.text
+    if text.contains("We set out for") { diary = Diary {} }
+    if text.cut_text("--- Watch ").1 is some(rest) { diary.title = "Watch {rest.cut(':').0}" }
+    if text.starts_with("Shared by ") and text.cut_text(": ").1 is some(rest) {
+      diary.shared.push("{diary.title}: {rest.cut('.').0}")
+    }
+
+    if text.cut_text("You alone notice: ").1 is some(sign) {
+      diary.told.push("{diary.title}: {sign.trim_suffix(".")}")
     }
   }
 }
-
-const title_edges = ascii_set("\n- ")
 
 fn private_lines(log: Str) -> List<Text> {
   var lines = List<Text>(), title = ""
@@ -153,20 +189,24 @@ fn private_lines(log: Str) -> List<Text> {
   lines
 }
 
-test "whoever comes or goes, a log has just the signs that its reader was told and kept" (
+test "whoever comes, goes or trades, a log has just the signs that its reader was told and kept" (
   seed: u64,
+  last_seat: Seat,
   watches_before: Watches,
   changes: Changes,
 ) {
   var crew = Crew(), diaries: Diaries = Map()
-  for seat in 0..3 { _ = crew.join(PlayerId(seat), "p{seat}") }
+  for seat in 0..=min(last_seat, 3) { _ = crew.join(PlayerId(seat), "p{seat}") }
   start = List.filled(watches_before + 1, (Seat(0), Change.sail_on))
   for (seat, change) in start + changes {
     messages = crew.play(seat, move_for(change), seed) catch _ { continue }
     expect messages.all(message => not message.text.contains("you alone:"))
     note_down(edit diaries, messages)
     diaries.retain((id, _) => crew.members.any(member => member.id == id))
-    for id, diary in diaries { expect private_lines(crew.answer(Int(id), :log)) == diary }
+    for id, diary in diaries {
+      expect private_lines(crew.answer(Int(id), :log))
+        == diary.told.filter(sign => not diary.shared.has(sign))
+    }
   }
 }
 
