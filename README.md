@@ -15,12 +15,15 @@ Each player connects with a line client, such as `nc 127.0.0.1 4040`, and joins 
     chart swell
     share
     ask birds
+    take stars
     match
     point K7
     steer NE
     plot
 
 `point` makes your mark for the watch, and `plot` carries your latest mark of an earlier watch forward, or starts from home. It draws each square that the current could have taken you to, as `o` if it fits this watch's signs and as `x` if it doesn't. `plot bo` tests bo's marks against your signs. `log` keeps everyone's marks, and the signs that you alone have sensed.
+
+Once in a voyage, `take stars` trades your post for that deckhand's, for free, and tells you its sign at once. For the rest of that watch, `match` and `plot` use both of your signs. The old one is still your secret: unless it's been shared, nobody else can `ask` for it or `take` that post until the next watch.
 
 `help` lists every command. A review has lines like these, with a `#` for each square that's still possible and a dash for each that a clue ruled out. A watch that begins with more than 16 squares has its bars scaled down, so go by the numbers:
 

@@ -13,6 +13,7 @@ pub const commands = """
     sail             begin a voyage
     share            tell the crew your observation (costs a share)
     ask SIGN         have a deckhand tell theirs: swell, stars, birds, cross (costs a share)
+    take SIGN        trade your post for a deckhand's, once in a voyage (costs no share)
     match            show the squares that fit what you've sensed and heard in this watch
     point K7         tell the crew where you think the canoe is: your mark for this watch
     plot [NAME]      draw where we could be now, from your last mark before this watch, or theirs
@@ -51,6 +52,10 @@ pub const rules = """
       signs that matter. Pointing and voting are free. When all have voted, the
       heading with the most votes is sailed. If you leave at sea, nobody reads
       your sign until the next watch.
+    TRADING  Once in a voyage, you may trade posts with a deckhand: take birds
+      It's free, and you sense the new sign at once. The deckhand takes your old
+      post, but its sign for that watch is still yours. Unless it's been shared,
+      nobody else can ask for it or take it until the next watch.
     ADVICE  Point in every watch, and plot in the next. One watch on from a mark or
       from home, and clear of the reef, the plot is a ring of 8 squares. Its middle
       is where you'd be with no current, so if the mark was right, the step from

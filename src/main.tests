@@ -64,6 +64,13 @@ test "the help, the advice and the hint on setting out all show plot" with scena
   })
 }
 
+test "the help and the rules show take" with scenarios {
+  with_server(() => {
+    expect send("ann", "help").contains("\ntake SIGN ")
+    expect send("ann", "rules").contains("trade posts with a deckhand: take birds\n")
+  })
+}
+
 test "a mistake is explained, and the connection stays open" with scenarios {
   with_server(() => {
     _ = receive("ann")
