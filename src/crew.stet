@@ -166,9 +166,11 @@ fn give_out_posts(take members: List<Member>, watch_at: Size) -> (List<Member>, 
 }
 
 // Each member stays as they were, or had no post and takes one in this watch.
-spec fn only_gains_posts(before: [Member], after: [Member], watch_at: Int) -> Bool {
+spec fn only_gains_posts(before: [Member], after: [Member], watch_at: Size) -> Bool {
   after.size == before.size and every i in 0..after.size {
-    after[i] == before[i] or (before[i].post is none and after[i].posted_at == watch_at)
+    after[i] == before[i]
+      or (before[i].post is none
+        and after[i] == Member { ..before[i], post: after[i].post, posted_at: watch_at })
   }
 }
 
@@ -182,7 +184,7 @@ fn Crew.ask_deckhand(edit self, member: Member, sense: Sense) -> List<Message> f
   if not @is_at_sea() { fail Refusal.not_at_sea }
   if keeper_of(@members, sense) is not none { fail Refusal.not_a_deckhand }
   if @empty_posts.has(sense) { fail Refusal.empty_post }
-  if @kept_from(member).has(sense) { fail Refusal.just_traded }
+  if @is_kept_from(member, sense) { fail Refusal.just_traded }
   @announce("a deckhand", sense)
 }
 
@@ -192,11 +194,13 @@ fn Crew.trade(edit self, member: Member, sense: Sense) -> List<Message> fails Re
   if member.old_post is not none { fail Refusal.already_traded }
   if keeper_of(@members, sense) is not none { fail Refusal.post_taken }
   if @empty_posts.has(sense) { fail Refusal.empty_post }
-  if @kept_from(member).has(sense) { fail Refusal.just_traded }
+  if @is_kept_from(member, sense) { fail Refusal.just_traded }
 
   (watch_at, sensed) = (voyage.log.size - 1, notice(voyage, sense))
-  old_post = OldPost { sense: post, posted_at: member.posted_at }
-  @members[@seat_of(member.id)] = Member { ..member, post: sense, posted_at: watch_at, old_post }
+  edit trader = @members[@seat_of(member.id)]
+  trader.old_post = OldPost { sense: post, posted_at: trader.posted_at }
+  trader.post = sense
+  trader.posted_at = watch_at
   to_all(@members, "{member.name} now reads {sense.title}.") + to_one(member.id, sensed)
 }
 
@@ -209,8 +213,8 @@ fn Crew.old_secret(self, member: Member) -> Sense? {
   sense
 }
 
-fn Crew.kept_from(self, member: Member) -> List<Sense> {
-  @members.filter_map(other => if other.id == member.id { none } else { @old_secret(other) })
+fn Crew.is_kept_from(self, member: Member, sense: Sense) -> Bool {
+  @members.any(other => other.id != member.id and @old_secret(other) == sense)
 }
 
 fn Crew.announce(edit self, teller: Str, sense: Sense) -> List<Message> fails Refusal {
@@ -363,6 +367,10 @@ fn Crew.look(self, member: Member) -> Text fails Refusal {
   voyage = @at_sea()
   marks = voyage.watch().marks.map(mark => "\n  {words.mark(mark)}").join("")
   "{briefing(voyage, member)}\n{roll_call(@members, @empty_posts, @kept_from(member))}{marks}"
+}
+
+fn Crew.kept_from(self, member: Member) -> List<Sense> {
+  Sense.all.filter(sense => @is_kept_from(member, sense))
 }
 
 // The log as one member reads it, with what they alone noticed after each watch's shared clues.

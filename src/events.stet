@@ -46,6 +46,41 @@ spec fn Crew.can_share(self, sense: Sense) -> Bool {
     and voyage.watch().clues.all(clue => clue.sense != sense)
 }
 
+// A trade changes nothing but the trader's post, so it costs no share and leaves votes and marks.
+pub proof fn a_player_can_trade_once(
+  crew: Crew,
+  actor: PlayerId,
+  sense: Sense,
+  seed: u64,
+  now: MonotonicTime,
+) {
+  spec event = Event.act(:trade(sense), seed, now)
+  claim if effect(crew, actor, event) returns done {
+    (done.reply is :told(_)) == (crew.is_at_sea() and crew.may_take(actor, event, sense))
+  }
+
+  claim if effect(crew, actor, event) returns done and done.reply is :told(_) {
+    done.crew.member(actor) is some(trader)
+      and trader.post == sense
+      and trader.old_post?.sense == crew.member(actor)?.post
+      and trader.vote == crew.member(actor)?.vote
+      and done.crew.voyage == crew.voyage
+      and done.crew.first_vote_at == crew.first_vote_at
+      and done.crew.empty_posts == crew.empty_posts
+  }
+}
+
+// At sea, nothing changes a player's post but their leaving or their one trade.
+pub proof fn a_player_keeps_their_post(crew: Crew, actor: PlayerId, event: Event, seat: Size) {
+  require crew.is_at_sea(), seat < crew.members.size, crew.members[seat].post is not none
+  require actor != crew.members[seat].id or event is not (:leave | :act(:trade(_), _, _))
+  claim if effect(crew, actor, event) returns done and done.crew.is_at_sea() {
+    has_moved_up = event is :leave and crew.seat_of(actor) < seat
+    done.crew.members.get(if has_moved_up { seat - 1 } else { seat }) is some(member)
+      and Member { ..member, vote: none } == Member { ..crew.members[seat], vote: none }
+  }
+}
+
 // The next three show that nobody can be stranded: a player can always vote, the others can't undo
 // that, and 90 seconds later the player can sail on.
 pub proof fn a_vote_starts_the_clock(

@@ -6,7 +6,9 @@ part of crew
 pub proof fn no_event_leaks(a: Crew, b: Crew, viewer: PlayerId, actor: PlayerId, event: Event) {
   require look_alike(a, b, viewer)
   require every sense: Sense {
-    if a.may_share(actor, event, sense) { sense_alike(a, b, sense) }
+    if a.may_share(actor, event, sense) or (actor == viewer and a.may_take(actor, event, sense)) {
+      sense_alike(a, b, sense)
+    }
   }
 
   require effect(a, actor, event) returns _ and effect(b, actor, event) returns _
@@ -22,9 +24,10 @@ pub proof fn no_event_leaks(a: Crew, b: Crew, viewer: PlayerId, actor: PlayerId,
     :act(:log, _, _) => logging_is_safe(a, b, viewer, actor, event)
     :act(:point(_), _, _) => { prove leaks_nothing(a, first, second, viewer) }
     :act(:share, _, _) => { prove leaks_nothing(a, first, second, viewer) }
-    :act(:ask(_), _, _) => { prove leaks_nothing(a, first, second, viewer) }
-    :act(:plot(_), _, _) => { prove leaks_nothing(a, first, second, viewer) }
-    :act(:look, _, _) => { prove leaks_nothing(a, first, second, viewer) }
+    :act(:ask(_), _, _) => asking_is_safe(a, b, viewer, actor, event)
+    :act(:trade(_), _, _) => trading_is_safe(a, b, viewer, actor, event)
+    :act(:plot(_) | :match_signs, _, _) => plotting_is_safe(a, b, viewer, actor, event)
+    :act(:look, _, _) => looking_is_safe(a, b, viewer, actor, event)
     :act(action, _, _) => {
       prove leaks_nothing(a, first, second, viewer) by { cases action }
     }
@@ -41,14 +44,38 @@ spec fn leaks_nothing(before: Crew, first: Effect, second: Effect, viewer: Playe
     or (look_alike(a, b, viewer) and read_alike(first.reply, second.reply, viewer))
 }
 
-// Who may learn a sign is settled when a watch begins. Whoever leaves or boards, it never passes
-// to a deckhand or to another player, so the proof above covers those who have left too.
+// Within a watch, only a trade gives a post to a player or to a deckhand, whoever leaves or boards.
 pub proof fn no_sign_changes_hands(crew: Crew, actor: PlayerId, event: Event, sense: Sense) {
-  require crew.is_at_sea()
+  require crew.is_at_sea(), event is not :act(:trade(_), _, _)
   claim if effect(crew, actor, event) returns done and not done.crew.has_sailed_since(crew) {
-    done.crew.is_deckhands(sense) == crew.is_deckhands(sense) and every player: PlayerId {
-      if done.crew.has_post(player, sense) { crew.has_post(player, sense) }
-    }
+    is_taken_along = event is :leave and crew.has_just_traded(actor, sense)
+    (done.crew.is_deckhands(sense) == crew.is_deckhands(sense)
+        or (is_taken_along and not done.crew.is_deckhands(sense)))
+      and every player: PlayerId {
+        if done.crew.has_post(player, sense) { crew.has_post(player, sense) }
+      }
+  }
+}
+
+// Once a player has sensed a sign, it's a secret for the rest of the watch unless they share it.
+// Whoever trades, leaves or boards, nobody else gets it, so `no_event_leaks` covers traders and
+// those who have left too.
+pub proof fn a_secret_stays_with_its_player(
+  crew: Crew,
+  actor: PlayerId,
+  event: Event,
+  sense: Sense,
+) {
+  require crew.is_at_sea(), crew.is_secret(sense)
+  claim if not crew.has_sensed(actor, sense) {
+    not crew.may_share(actor, event, sense) and not crew.may_take(actor, event, sense)
+  }
+
+  claim if effect(crew, actor, event) returns done and not done.crew.has_sailed_since(crew) {
+    (done.crew.is_secret(sense) or (done.crew.is_shared(sense) and crew.has_sensed(actor, sense)))
+      and every player: PlayerId {
+        if done.crew.has_sensed(player, sense) { crew.has_sensed(player, sense) }
+      }
   }
 }
 
@@ -82,7 +109,7 @@ pub fn setting_out_clears_memories(crew: Crew, voyage: Voyage) -> ProofOnly<Bool
   _ = embarked.embark(voyage)
   proof_only(
     every member in embarked.members {
-      member.post is none or member.posted_at == voyage.log.size - 1
+      member.old_post is none and (member.post is none or member.posted_at == voyage.log.size - 1)
     }
   )
 }
@@ -128,14 +155,23 @@ spec fn feel_alike(a: Crew, b: Crew, player: PlayerId) -> Bool {
   }
 }
 
-// The player has sensed the same in each watch at their post. Since no event may spoil that, a new
-// post can't come with any watch but the new one.
+// The player has sensed the same in each watch at their posts. Since no event may spoil that, a new
+// post can't come with any earlier watch, and an old one can't go on into a later one.
 spec fn remember_alike(a: Crew, b: Crew, player: PlayerId) -> Bool {
   a.voyage is some(one) and b.voyage is some(other) and every member in a.members {
-    if member.id == player and member.post is some(sense) {
-      sensed_alike(one, other, sense, member.posted_at)
-    }
+    if member.id == player { recalls_alike(one, other, member) }
   }
+}
+
+spec fn recalls_alike(one: Voyage, other: Voyage, member: Member) -> Bool {
+  (if member.post is some(sense) { sensed_alike(one, other, sense, member.posted_at) })
+    and if member.old_post is some(first) {
+      member.post is not none
+        and member.posted_at < min(one.log.size, other.log.size)
+        and every at in first.posted_at..member.posted_at + 1 {
+          one.observed_in(at, first.sense) == other.observed_in(at, first.sense)
+        }
+    }
 }
 
 spec fn sensed_alike(one: Voyage, other: Voyage, sense: Sense, since: Size) -> Bool {
@@ -148,13 +184,53 @@ spec fn sense_alike(a: Crew, b: Crew, sense: Sense) -> Bool {
   a.voyage is some(one) and b.voyage is some(other) and one.observe(sense) == other.observe(sense)
 }
 
-// While shares are left, a player may give away their own sign, or a deckhand's.
+// While shares are left, a player may give away their own sign, or one that's open to them.
 spec fn Crew.may_share(self, actor: PlayerId, event: Event, sense: Sense) -> Bool {
   @voyage is some(voyage) and voyage.log.sum(watch => watch.clues.size) < 10 and match event {
     :act(:share, _, _) => @has_post(actor, sense)
-    :act(:ask(asked), _, _) => asked == sense and @is_deckhands(sense)
+    :act(:ask(asked), _, _) => asked == sense and @is_open_to(actor, sense)
     else => false
   }
+}
+
+spec fn Crew.may_take(self, actor: PlayerId, event: Event, sense: Sense) -> Bool {
+  event is :act(:trade(taken), _, _)
+    and taken == sense
+    and @member(actor) is some(member)
+    and member.post is not none
+    and member.old_post is none
+    and @is_open_to(actor, sense)
+}
+
+// A deckhand has the sign, and it isn't the secret of another player who has just traded it away.
+spec fn Crew.is_open_to(self, player: PlayerId, sense: Sense) -> Bool {
+  @is_deckhands(sense)
+    and (@is_shared(sense)
+      or every member in @members { member.id == player or not @is_old_sign(member, sense) })
+}
+
+// Some player has sensed this in this watch, though they may have left, and it hasn't been shared.
+spec fn Crew.is_secret(self, sense: Sense) -> Bool {
+  not @is_shared(sense)
+    and (@empty_posts.has(sense)
+      or any member in @members { member.post == sense or @is_old_sign(member, sense) })
+}
+
+spec fn Crew.is_shared(self, sense: Sense) -> Bool {
+  @voyage is some(voyage) and any clue in voyage.watch().clues { clue.sense == sense }
+}
+
+spec fn Crew.has_sensed(self, player: PlayerId, sense: Sense) -> Bool {
+  @has_post(player, sense) or @has_just_traded(player, sense)
+}
+
+spec fn Crew.has_just_traded(self, player: PlayerId, sense: Sense) -> Bool {
+  any member in @members { member.id == player and @is_old_sign(member, sense) }
+}
+
+// The member traded this post away in this watch.
+spec fn Crew.is_old_sign(self, member: Member, sense: Sense) -> Bool {
+  member.old_post?.sense == sense and member.posted_at == @watch_number() - 1
 }
 
 spec fn Crew.has_post(self, player: PlayerId, sense: Sense) -> Bool {

@@ -11,16 +11,24 @@ proof fn leaving_is_safe(a: Crew, b: Crew, viewer: PlayerId, actor: PlayerId) {
   seat = a.members.find_where(member => member.id == actor) else return
   members = a.members.without(seat)
   news = to_all(members, words.leaves(a.members[seat].name))
-  empty_posts = if a.members[seat].post is some(sense) {
-    a.empty_posts + [sense]
-  } else {
-    a.empty_posts
-  }
-
+  empty_posts =
+    with_post(with_post(a.empty_posts, a.members[seat].post), a.old_secret(a.members[seat]))
   (one, other) = (Crew { ..a, members, empty_posts }, Crew { ..b, members, empty_posts })
+  fewer_look_alike(a, b, viewer, one, other, seat)
   prove follows(one, news, count_votes(members), first)
   prove follows(other, news, count_votes(members), second)
   tally_is_safe(one, other, viewer, news, count_votes(members), first, second)
+}
+
+proof fn fewer_look_alike(a: Crew, b: Crew, viewer: PlayerId, one: Crew, other: Crew, seat: Size) {
+  require look_alike(a, b, viewer), know_alike(one, other)
+  require one.voyage == a.voyage, other.voyage == b.voyage
+  require seat < a.members.size, one.members == a.members.without(seat)
+  claim look_alike(one, other, viewer)
+}
+
+spec fn with_post(posts: [Sense], post: Sense?) -> [Sense] {
+  if post is some(sense) { posts + [sense] } else { posts }
 }
 
 proof fn voting_is_safe(a: Crew, b: Crew, viewer: PlayerId, actor: PlayerId, event: Event) {
@@ -54,6 +62,95 @@ proof fn hurrying_is_safe(a: Crew, b: Crew, viewer: PlayerId, actor: PlayerId, e
   tally_is_safe(a, b, viewer, news, :agreed(heading), first, second)
 }
 
+proof fn trading_is_safe(a: Crew, b: Crew, viewer: PlayerId, actor: PlayerId, event: Event) {
+  require look_alike(a, b, viewer), event is :act(:trade(_), _, _)
+  require every sense: Sense {
+    if actor == viewer and a.may_take(actor, event, sense) { sense_alike(a, b, sense) }
+  }
+
+  require effect(a, actor, event) returns _ and effect(b, actor, event) returns _
+  claim leaks_nothing(a, effect(a, actor, event), effect(b, actor, event), viewer)
+
+  (first, second) = (effect(a, actor, event), effect(b, actor, event))
+  :act(:trade(sense), _, _) = event else return
+  member = a.member(actor) else return
+  same_secrets(a, b, member, sense)
+  if first.reply is :refused(_) {
+    prove first.reply == second.reply and first.crew == a and second.crew == b
+    return
+  }
+
+  prove second.reply is :told(_)
+  prove a.may_take(actor, event, sense)
+  prove know_alike(first.crew, second.crew)
+  prove first.crew.voyage == a.voyage and second.crew.voyage == b.voyage
+  prove feel_alike(first.crew, second.crew, viewer)
+  prove remember_alike(first.crew, second.crew, viewer)
+  prove read_alike(first.reply, second.reply, viewer)
+}
+
+proof fn asking_is_safe(a: Crew, b: Crew, viewer: PlayerId, actor: PlayerId, event: Event) {
+  require look_alike(a, b, viewer), event is :act(:ask(_), _, _)
+  require every sense: Sense {
+    if a.may_share(actor, event, sense) { sense_alike(a, b, sense) }
+  }
+
+  require effect(a, actor, event) returns _ and effect(b, actor, event) returns _
+  claim leaks_nothing(a, effect(a, actor, event), effect(b, actor, event), viewer)
+
+  (first, second) = (effect(a, actor, event), effect(b, actor, event))
+  :act(:ask(sense), _, _) = event else return
+  member = a.member(actor) else return
+  same_secrets(a, b, member, sense)
+  if first.reply is :refused(_) {
+    prove first.reply == second.reply and first.crew == a and second.crew == b
+    return
+  }
+
+  prove second.reply is :told(_)
+  prove a.may_share(actor, event, sense)
+  prove know_alike(first.crew, second.crew)
+  prove feel_alike(first.crew, second.crew, viewer)
+  prove remember_alike(first.crew, second.crew, viewer)
+  prove read_alike(first.reply, second.reply, viewer)
+}
+
+proof fn looking_is_safe(a: Crew, b: Crew, viewer: PlayerId, actor: PlayerId, event: Event) {
+  require look_alike(a, b, viewer), event is :act(:look, _, _)
+  require effect(a, actor, event) returns _ and effect(b, actor, event) returns _
+  claim leaks_nothing(a, effect(a, actor, event), effect(b, actor, event), viewer)
+
+  if actor != viewer { return }
+  member = a.member(actor) else return
+  prove every sense: Sense {
+    a.is_kept_from(member, sense) == b.is_kept_from(member, sense)
+  } by {
+    same_secrets(a, b, member, sense)
+  }
+
+  prove a.kept_from(member) == b.kept_from(member)
+}
+
+// Which signs are kept from a member doesn't depend on what they are.
+proof fn same_secrets(a: Crew, b: Crew, member: Member, sense: Sense) {
+  require know_alike(a, b)
+  claim a.is_kept_from(member, sense) == b.is_kept_from(member, sense)
+  claim a.is_open_to(member.id, sense)
+    == (a.is_deckhands(sense) and not a.is_kept_from(member, sense))
+}
+
+proof fn plotting_is_safe(a: Crew, b: Crew, viewer: PlayerId, actor: PlayerId, event: Event) {
+  require look_alike(a, b, viewer), event is :act(:plot(_) | :match_signs, _, _)
+  require effect(a, actor, event) returns _ and effect(b, actor, event) returns _
+  claim leaks_nothing(a, effect(a, actor, event), effect(b, actor, event), viewer)
+
+  if actor != viewer { return }
+  member = a.member(actor) else return
+  if a.voyage is some(one) and b.voyage is some(other) {
+    same_unshared_signs(one, other, member, one.log.size - 1, member.name)
+  }
+}
+
 // The log is the one reply that draws on a player's past signs.
 proof fn logging_is_safe(a: Crew, b: Crew, viewer: PlayerId, actor: PlayerId, event: Event) {
   require look_alike(a, b, viewer), event is :act(:log, _, _)
@@ -67,8 +164,26 @@ proof fn logging_is_safe(a: Crew, b: Crew, viewer: PlayerId, actor: PlayerId, ev
 
 proof fn same_log(one: Voyage, other: Voyage, member: Member) {
   require one.log == other.log and one.outcome() == other.outcome()
-  require if member.post is some(sense) { sensed_alike(one, other, sense, member.posted_at) }
+  require recalls_alike(one, other, member)
   claim own_log(one, member) == own_log(other, member)
+
+  prove every at in 0..one.log.size {
+    if unshared_signs(one, member, at, "you alone") returns first
+        and unshared_signs(other, member, at, "you alone") returns second {
+      first == second
+    }
+  } by {
+    same_unshared_signs(one, other, member, at, "you alone")
+  }
+}
+
+proof fn same_unshared_signs(one: Voyage, other: Voyage, member: Member, at: Size, teller: Str) {
+  require one.log == other.log and one.outcome() == other.outcome() and at < one.log.size
+  require recalls_alike(one, other, member)
+  claim if unshared_signs(one, member, at, teller) returns first
+      and unshared_signs(other, member, at, teller) returns second {
+    first == second
+  }
 }
 
 proof fn tally_is_safe(
@@ -125,8 +240,8 @@ proof fn same_memories(
   (some(a_voyage), some(b_voyage), some(first_voyage), some(second_voyage)) =
     (a.voyage, b.voyage, first.voyage, second.voyage) else return
   prove every i in 0..first.members.size {
-    if first.members[i].id == viewer and first.members[i].post is some(sense) {
-      sensed_alike(first_voyage, second_voyage, sense, first.members[i].posted_at)
+    if first.members[i].id == viewer {
+      recalls_alike(first_voyage, second_voyage, first.members[i])
     }
   } by {
     if first.members[i].post is some(sense) {
