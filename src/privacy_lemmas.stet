@@ -172,8 +172,6 @@ proof fn same_log(one: Voyage, other: Voyage, member: Member) {
         and unshared_signs(other, member, at, "you alone") returns second {
       first == second
     }
-  } by {
-    same_unshared_signs(one, other, member, at, "you alone")
   }
 }
 
