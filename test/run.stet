@@ -38,11 +38,23 @@ fn main() {
     if review.contains("player{player} 0 of 11") != (player < 100) { panic("wrong exact marks") }
   }
 
+  trade_in_the_last_watch(net.connect("127.0.0.1", port))
+
   // On Windows, :term is a kill.
   stopped = exec.stop(server, :term, 10s)
   if stopped is not :exited(0) and Process.system() is not :windows {
     panic("the server didn't stop cleanly")
   }
+}
+
+// This makes the largest plot with two signs, and the most "you alone" lines.
+fn trade_in_the_last_watch(client: net.Conn) {
+  client.add("join lone ann\nsail\n{"steer n\nsteer s\n".repeat(5)}".bytes)
+  _ = read_until(client, "--- Watch 11:")
+  client.add("take birds\nplot\nmatch\nlook\nlog\nquit\n".bytes)
+  heard = read_until(client, "Fair winds.")
+  if heard.count("\n  ann: ") != 4 { panic("plot and match didn't each use two signs") }
+  if heard.count("\n  you alone: ") != 12 { panic("the log didn't have all twelve signs") }
 }
 
 fn read_until(client: net.Conn, wanted: Str) -> Text {
