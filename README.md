@@ -56,10 +56,15 @@ Start the server with `--seed 7` to get the same voyage every time. There are no
 - A plot starts from the name's latest mark in an earlier watch, or else from home. Its `o` and `x` squares are exactly those that some run of currents leads to from there, and the `o` squares are those of them that fit the signs that it's given.
 - If that mark was right, or the plot starts from home, the canoe is on an `o`, whoever's signs are used. That `plot` passes on the name that you typed, and all of your signs, is only tested.
 
+**Trading posts**
+- No two players have the same post.
+- `take` works exactly when a player at sea has a post, hasn't traded, and names a deckhand's post whose sign isn't another player's secret in this watch. It gives them that post, costs no share, and leaves their vote and the marks alone. A refused `take` changes nothing.
+- At sea, a player keeps their post until they trade or leave, and can't get a second trade without leaving. Nobody has traded when a voyage begins.
+
 **Secrets** (src/privacy.stet)
-- From setting out until the voyage ends, all that's addressed to a player depends only on the signs that they've sensed since they last boarded, and on what the whole crew knows: the chart, the shared clues, the marks, the posts, the votes, the commands given, and that they're still at sea. That covers `sail` itself, boarding, leaving, every command of a crew, including `plot` and `log`, and their refusals.
+- From setting out until the voyage ends, all that's addressed to a player depends only on the signs that they've sensed since they last boarded, and on what the whole crew knows: the chart, the shared clues, the marks, the posts, the votes, the commands given, and that they're still at sea. That covers `sail` itself, boarding, leaving, every command of a crew, including `take`, `plot` and `log`, and their refusals.
 - No player can share what another member of the crew senses.
-- That holds for those who have left, too. Within a watch, no sign passes to a deckhand or to another player, whoever leaves or boards, and `ask` can give away only a deckhand's sign.
+- That holds for those who have traded or left, too. Once a player has sensed a sign, nobody else can ask for it or take its post in that watch, until it's shared. Within a watch, nothing but a trade passes a post to a deckhand or to another player, whoever leaves or boards.
 
 **Shares and votes** (mostly src/events.stet)
 - A voyage has at most ten shares. At sea, a player with a post is refused a share exactly when there are none left, or that sign has been shared in this watch. No refusal changes the crew or its voyage.
@@ -81,7 +86,7 @@ Each voyage is checked as it's invented, and thrown away unless it can be won. I
 ## What's only tested
 
 - **The printed text.** Tests on generated oceans and voyages read it back: every square of each sign's chart, with its legend, and which way the birds fly from it; what's noticed, shared, logged and matched in each watch; every square of a plot, with its letters and counts; and the review's track, bars, counts and ending, what it says of each mark, and every square of each watch's chart.
-- **The "you alone" lines.** A log has just the signs that its reader was told and didn't share, whoever comes or goes. After the voyage, where the proof about secrets stops, they still go to nobody else.
+- **The "you alone" lines.** A log has just the unshared signs that its reader was told, in order, whoever comes, goes or trades. After the voyage, where the proof about secrets stops, they still go to nobody else.
 - **Delivery.** Each connection gets just what its own crew addressed to it. A player who falls behind is told that lines were skipped, and plays on.
 - **Variety.** Without `--seed`, voyages differ. The current may flow any way, whatever the swells, and usually holds.
-- Reading commands, which plots are refused, laying out islands, giving out seats and posts, that a deckhand answers, that a lost connection counts as leaving, and slow, silent or racing players.
+- Reading commands, which plots are refused, the reason given for a refused trade, laying out islands, giving out seats and posts, that a deckhand answers, that a lost connection counts as leaving, and slow, silent or racing players.
