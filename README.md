@@ -48,26 +48,29 @@ Start the server with `--seed 7` to get the same voyage every time. There are no
 **The voyage and its review**
 - In a watch the canoe sails two squares and drifts one, as far as the reef allows. A voyage ends in landfall exactly when the canoe is on or beside the goal, and is otherwise lost after twelve watches.
 - Every set of possible positions in the review includes the canoe's true place, before and after each clue.
-- Each set has exactly the squares that some run of currents could lead to, given the headings and the clues shared up to then. Nothing else narrows it, not even a mark.
+- Each set has exactly the squares that some run of currents could lead to, given the headings and the shared clues in the log up to then. Nothing else narrows it, not even a mark.
 - A review exists exactly when the voyage is over.
 
 **Marks and the plot**
 - A voyage starts with no marks. At sea, nothing changes them but a `point` by a player with a post, which sets just that name's mark for this watch. A mark that's moved keeps its place in the list.
-- A plot starts from the name's latest mark in an earlier watch, or else from home. Its `o` and `x` squares are exactly those that some run of currents leads to from there, and the `o` squares are those of them that fit the signs that it's given.
-- If that mark was right, or the plot starts from home, the canoe is on an `o`, whoever's signs are used. That `plot` passes on the name that you typed, and all of your signs, is only tested.
+- A plot of a player's marks starts from their latest one in an earlier watch, or else from home. It draws exactly the squares that some run of currents leads to from there: `o` if the square fits the signs used, and `x` if it doesn't.
+- If that mark was right, or the plot starts from home, the canoe is on an `o`, whoever's signs are used. That `plot` follows the player that you named, and uses all of your signs, is only tested.
 
 **Trading posts**
 - No two players have the same post.
-- `take` works exactly when a player at sea has a post, hasn't traded, and names a deckhand's post whose sign isn't another player's secret in this watch. It gives them that post, costs no share, and leaves their vote and the marks alone. A refused `take` changes nothing.
+- `take` works exactly when a player at sea has a post, hasn't traded, and names a deckhand's post. The one exception is a post that someone else traded away in this watch, which is refused while its sign is unshared.
+- A trade gives the player that post, costs no share, and leaves their vote and the marks alone. A refused `take` changes nothing.
 - At sea, a player keeps their post until they trade or leave, and can't get a second trade without leaving. Nobody has traded when a voyage begins.
 
 **Secrets** (src/privacy.stet)
-- From setting out until the voyage ends, all that's addressed to a player depends only on the signs that they've sensed since they last boarded, and on what the whole crew knows: the chart, the shared clues, the marks, the posts, the votes, the commands given, and that they're still at sea. That covers `sail` itself, boarding, leaving, every command of a crew, including `take`, `plot` and `log`, and their refusals.
-- No player can share what another member of the crew senses.
-- That holds for those who have traded or left, too. Once a player has sensed a sign, nobody else can ask for it or take its post in that watch, until it's shared. Within a watch, nothing but a trade passes a post to a deckhand or to another player, whoever leaves or boards.
+- Until the voyage ends, what a player is told depends only on the signs that they've sensed since they last boarded, and on what the whole crew knows. The crew knows the chart, the shared clues, the marks, the posts, the votes, the commands given, and that they're still at sea. This covers boarding, leaving, and every command aboard from `sail` on, even one that's refused.
+- Only the player who sensed a sign can give it away. Until they do, nobody else can share it, ask for it or take its post in that watch, even if that player trades or leaves.
+- Within a watch, only a trade passes a post to a deckhand or to another player, whoever leaves or boards.
 
 **Shares and votes** (mostly src/events.stet)
-- A voyage has at most ten shares. At sea, a player with a post is refused a share exactly when there are none left, or that sign has been shared in this watch. No refusal changes the crew or its voyage.
+- A voyage has at most ten shares, counted by the clues in its log. That every `share` or `ask` that's answered goes in the log, and so costs a share and counts in the review, is only tested.
+- At sea, a player with a post can `share` unless there are no shares left, or their sign has already been shared in this watch. Then it's refused.
+- No refusal changes the crew or its voyage.
 - The votes count as agreed exactly when all are in and one heading has the most. `hurry` picks a heading with the most votes, and the voter's own if it's one of those.
 - A player at sea can always vote. Nobody else can undo that vote or restart the clock, except by sailing on, and 90 seconds after the watch's first vote that player's `hurry` sails the canoe. If someone leaves and the rest agree, they don't have to wait.
 
@@ -75,9 +78,9 @@ Start the server with `--seed 7` to get the same voyage every time. There are no
 
 - They cover calls that return. That nothing panics is only tested.
 - They end at observations, squares and symbols, and don't say that the printed text is right.
-- The proof about secrets ends at the messages that a crew addresses to its players. It says nothing of delivering them or of timing, and a quick reply to `sail` is a weak hint of a following current.
+- The proof about secrets covers the messages meant for each player. It says nothing of delivering them or of timing, and a quick reply to `sail` is a weak hint of a following current.
 - It also takes the currents to be unrelated to the chart, though one seed makes both, and anyone who knows the seed knows the voyage. A short `--seed`, such as a date, can be found from the chart in seconds. Without `--seed` there are 2^64 to try.
-- The proofs about votes take the player to be still aboard. That nobody else can get them disconnected is only tested, and a flood can still drop a very slow connection.
+- The proofs about votes assume that the player is still aboard, and that the server has read their line. That nobody else can get them disconnected is only tested. On a slow connection, a crewmate's flood of messages can delay their vote, and on a very slow one it can cost them their seat.
 
 ## What's checked as it runs
 
