@@ -1,4 +1,5 @@
 // These tests run the real main on a simulated network and clock.
+import net
 import server/scenarios { checkpoint, close, send_sigterm, wait, write_bytes }
 import ./command { Name }
 import ./crew { Crew, Message, PlayerId }
@@ -173,6 +174,72 @@ test "whatever others send, a player who reads within a minute plays on" (
         expect after != "" and latest.ends_with(after)
       }
     }
+  })
+}
+
+// A connection that reads only when it's asked to, and only as much.
+fn connect_and_join(name: Str, server: net.Host = "127.0.0.1") -> net.Conn {
+  client = net.connect(server, 8090)
+  client.add("join tern {name}\n")
+  _ = read_all(client)
+  client
+}
+
+// Reads until nothing has arrived for 100 ms.
+fn read_all(client: net.Conn) -> Text {
+  var bytes = List<u8>()
+  while tasks.limit_waits(100ms, () => Net.read(client, edit bytes, 64 << 10)) is :ok(_) {}
+  bytes.utf8_lossy()
+}
+
+// This goes on until it's canceled.
+fn read_slowly(client: net.Conn, bytes_per_second: Int) {
+  while tasks.sleep(100ms) is :woke {
+    var bytes = List<u8>()
+    _ = Net.read_some(client, edit bytes, bytes_per_second / 10)
+  }
+}
+
+// Puts Ann, Bo and Cy at sea, and returns Bo's connection.
+fn set_sail_with_bo() -> net.Conn {
+  board("tern", ["ann"])
+  bo = connect_and_join("bo")
+  board("tern", ["cy"])
+  take_turns([("ann", "sail"), ("cy", "")])
+  _ = read_all(bo)
+  bo
+}
+
+// Ann sends these lines, and she and Cy read all that comes of them.
+fn flood_the_crew(lines: Str) { _ = tasks.all(() => send("ann", lines), () => receive("cy")) }
+
+test "a crewmate's flood doesn't hold up a slow reader's vote" with scenarios {
+  with_server(() => {
+    bo = set_sail_with_bo()
+    tasks.cancel_when(
+      () => {
+        flood_the_crew("point k7\n".repeat(8000))
+        wait(15s)
+        for heading in ["N", "NE", "E", "SE", "S"] {
+          flood_the_crew("point k7\n".repeat(1000))
+          bo.add("steer {heading}\n")
+          wait(1.8s)
+          expect send("cy", "look").contains("  bo reads the stars, and would steer {heading}.\n")
+          wait(18s)
+        }
+      },
+      () => read_slowly(bo, 1000),
+    )
+  })
+}
+
+test "someone who sends many lines at once, and reads at full speed, gets every reply"
+    with scenarios {
+  with_server(() => {
+    _ = receive("ann")
+    page = send("ann", "rules")
+    replies = write_bytes("ann", "rules\n".repeat(2000), 1m).bytes().utf8_lossy()
+    expect replies.count(page) == 2000 and replies.size == 2000 * page.size
   })
 }
 
