@@ -200,13 +200,11 @@ fn read_slowly(client: net.Conn, bytes_per_second: Int) {
   }
 }
 
-// Puts Ann, Bo and Cy at sea, and returns Bo's connection.
-fn set_sail_with_bo() -> net.Conn {
+// Puts Ann, Bo and Cy in one canoe, and returns Bo's connection.
+fn board_with_bo() -> net.Conn {
   board("tern", ["ann"])
   bo = connect_and_join("bo")
   board("tern", ["cy"])
-  take_turns([("ann", "sail"), ("cy", "")])
-  _ = read_all(bo)
   bo
 }
 
@@ -215,9 +213,10 @@ fn flood_the_crew(lines: Str) { _ = tasks.all(() => send("ann", lines), () => re
 
 test "a crewmate's flood doesn't hold up a slow reader's vote" with scenarios {
   with_server(() => {
-    bo = set_sail_with_bo()
+    bo = board_with_bo()
     tasks.cancel_when(
       () => {
+        flood_the_crew("sail")
         flood_the_crew("point k7\n".repeat(8000))
         wait(15s)
         for heading in ["N", "NE", "E", "SE", "S"] {
@@ -229,6 +228,65 @@ test "a crewmate's flood doesn't hold up a slow reader's vote" with scenarios {
         }
       },
       () => read_slowly(bo, 1000),
+    )
+  })
+}
+
+const too_long_line: Text = "x".repeat(600)
+
+// What a player may have typed just before the line that matters.
+table Chore | text: Str {
+  rules     | "rules"
+  chart     | "chart swell"
+  refused   | "dance"
+  too_long  | too_long_line
+}
+
+// The last thing that a player does, and what the crew then hears.
+table Deed  | line: Str        | news: Str {
+  vote      | "steer e"        | "bo would steer E.\nWaiting for ann, cy.\n"
+  leave     | "leave"          | "bo leaves the canoe.\n"
+  quit      | "quit\npoint z1" | "bo leaves the canoe.\n"
+  end_input | ""               | "bo leaves the canoe.\n"
+}
+
+table Reader | bytes_per_second: Int {
+  stopped    | 0
+  slowest    | 1000
+  slow       | 10_000
+  middling   | 100_000
+}
+
+type Speeches = Int where 0 <= it <= 6
+
+test "however far behind a player is, their lines are acted on in order within two seconds" (
+  reader: Reader,
+  speeches: Speeches,
+  chores: [(Chore, Repeats); 2],
+  deed: Deed,
+) with scenarios {
+  with_server(() => {
+    bo = board_with_bo()
+    tasks.cancel_when(
+      () => {
+        for _ in 0..speeches { flood_the_crew("say {"a".repeat(500)}\n".repeat(60)) }
+        flood_the_crew("sail")
+
+        var lines = "", news = ""
+        for at, (chore, repeats) in chores {
+          lines.add("{"{chore.text}\n".repeat(repeats)}point a{at + 1}\n")
+          news.add("bo thinks we're near A{at + 1}.\n")
+        }
+
+        _ = tasks.within(1.8s, () => {
+          bo.add("{lines}{deed.line}\n")
+          if deed == :end_input { Net.shutdown(bo) }
+          _ = tasks.sleep(forever)
+        })
+
+        expect write_bytes("cy", "", 10ms).bytes().utf8_lossy() == news + deed.news
+      },
+      () => read_slowly(bo, reader.bytes_per_second),
     )
   })
 }
