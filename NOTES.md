@@ -2,6 +2,7 @@
 
 ## Open questions about the spec
 - Should a crewmate be able to `ask` for or `take` my old post in the watch in which I traded it away? The ticket for `take` says that its deckhand "can be asked or traded with like any other", but that would tell them an observation that I never shared, against rule 4. Rule 4 is kept: until the next watch, or until that sign is shared, they're refused.
+- How fast is "full speed"? A line has to be acted on within two seconds, and someone who sends many lines at once and reads at full speed has to get every reply. For megabytes of replies, both can't hold without unlimited memory. At 256 KB a second or more, every reply is kept, and a vote at the end of the burst waits its turn. Below about half of that, the vote is on time and replies are skipped. In between, it's late and replies are skipped.
 
 ## Rules that must always hold
 1. What I sense is true: it follows from the canoe's place and heading, and an island between me and a swell blocks it.
@@ -10,7 +11,7 @@
 4. Nobody sees the canoe before the voyage ends, and nobody hears my observation unless I share it, even after I leave.
 5. We never share more observations than the limit, and a refused share costs nothing.
 6. Every voyage can be won, and a crewmate who leaves or falls silent can't strand the rest.
-7. Nothing that others send costs me my seat, unless my connection stalls.
+7. While I keep receiving, nothing that others send costs me my seat, or delays my vote by more than two seconds.
 8. Given a square and a heading, I can work out every sign from the chart and the rules.
 9. If the mark that a plot starts from was right, or it starts from home, the canoe is on an `o`.
 10. No plot, log or review tells me anything of an observation, past or present, that was neither mine nor shared, beyond what the true track shows after the voyage.
@@ -48,4 +49,6 @@ The game's `rules` and `help` pages (src/help.stet) give the rules of play. Thes
 - A canoe and its voyage are forgotten when the last member leaves.
 - Commands and names ignore case. A name has 1 to 20 ASCII letters or digits, and a line has at most 512 bytes. A refused line gets a reply that begins with `!`, and the connection stays open.
 - A player who falls 64 KB behind keeps their seat. They skip the lines that were waiting, and are told so.
+- A player's lines are acted on in order and within two seconds, however far behind they are in reading. `quit`, or the end of their input, frees their seat as quickly, and they're still sent what was waiting.
+- Someone who sends many lines at once gets every reply if they read at full speed, which is 256 KB a second or more. Their lines then run at the pace that they read.
 - A player is disconnected after an hour of silence, or if their connection stalls: it's backed up, and shows no progress for a minute.

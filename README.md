@@ -80,7 +80,7 @@ Start the server with `--seed 7` to get the same voyage every time. There are no
 - They end at observations, squares and symbols, and don't say that the printed text is right.
 - The proof about secrets covers the messages meant for each player. It says nothing of delivering them or of timing, and a quick reply to `sail` is a weak hint of a following current.
 - It also takes the currents to be unrelated to the chart, though one seed makes both, and anyone who knows the seed knows the voyage. A short `--seed`, such as a date, can be found from the chart in seconds. Without `--seed` there are 2^64 to try.
-- The proofs about votes assume that the player is still aboard, and that the server has read their line. That nobody else can get them disconnected is only tested. On a slow connection, a crewmate's flood of messages can delay their vote, and on a very slow one it can cost them their seat.
+- The proofs about votes assume that the player is still aboard, and that the server has read their line. That their line is read within two seconds, and that nobody else can get them disconnected, are only tested. On a very slow connection, a crewmate's flood of messages can cost them their seat.
 
 ## What's checked as it runs
 
@@ -90,6 +90,6 @@ Each voyage is checked as it's invented, and thrown away unless it can be won. I
 
 - **The printed text.** Tests on generated oceans and voyages read it back: every square of each sign's chart, with its legend, and which way the birds fly from it; what's noticed, shared, logged and matched in each watch; every square of a plot, with its letters and counts; and the review's track, bars, counts and ending, what it says of each mark, and every square of each watch's chart.
 - **The "you alone" lines.** A log has just the unshared signs that its reader was told, in order, whoever comes, goes or trades. After the voyage, where the proof about secrets stops, they still go to nobody else.
-- **Delivery.** Each connection gets just what its own crew addressed to it. A player who falls behind is told that lines were skipped, and plays on.
+- **Delivery.** Each connection gets just what its own crew addressed to it. A player who falls behind is told that lines were skipped, and plays on. Their own lines are still acted on in order, within two seconds. One who sends 2,000 lines at once and reads at full speed gets every reply.
 - **Variety.** Without `--seed`, voyages differ. The current may flow any way, whatever the swells, and usually holds.
 - Reading commands, which plots are refused, the reason given for a refused trade, laying out islands, giving out seats and posts, that a deckhand answers, that a lost connection counts as leaving, and slow, silent or racing players.

@@ -5,6 +5,7 @@ import ./command { Name }
 import ./crew { Crew, Message, PlayerId }
 import ./fixtures { at, mark_at }
 import ./grid
+import ./help
 import ./refusal { Refusal }
 
 fn with_server(scenario: fn()) { with_seed("7", scenario) }
@@ -291,6 +292,26 @@ test "however far behind a player is, their lines are acted on in order within t
   })
 }
 
+test "a vote doesn't wait behind replies that its player isn't reading" with scenarios {
+  with_server(() => {
+    bo = board_with_bo()
+    flood_the_crew("sail")
+    bo.add("{"rules\n".repeat(2000)}steer e\n")
+    wait(1.5s)
+    expect receive("cy") == Deed.vote.news
+  })
+}
+
+test "a player whose input ends gets the replies to it" with scenarios {
+  with_server(() => {
+    bo = board_with_bo()
+    _ = read_all(bo)
+    bo.add("{"rules\n".repeat(100)}say Bye\n")
+    Net.shutdown(bo)
+    expect read_all(bo) == "{help.rules}\n".repeat(100) + "bo says: Bye\n"
+  })
+}
+
 test "someone who sends many lines at once, and reads at full speed, gets every reply"
     with scenarios {
   with_server(() => {
@@ -309,6 +330,21 @@ test "a shutdown doesn't wait for an idle player" with scenarios {
     expect since.exit_codes() == [0]
     elapsed_ms = checkpoint().at - since.at
     expect elapsed_ms < 1000
+    expect receive("ann") == "! The server is shutting down.\n"
+  })
+}
+
+test "a shutdown lets a player who is behind read their replies" with scenarios {
+  with_server(() => {
+    bo = connect_and_join("bo")
+    bo.add("rules\n".repeat(45))
+    wait(1s)
+    (heard, _) = tasks.all(() => {
+      wait(1s)
+      read_all(bo)
+    }, send_sigterm)
+
+    expect heard == "{help.rules}\n".repeat(45) + "! The server is shutting down.\n"
   })
 }
 
@@ -1073,6 +1109,7 @@ test "a player who is silent for an hour loses their seat" with scenarios {
     _ = send("ann", "look")
     wait(2m)
     expect receive("ann") == "bo leaves the canoe.\n"
+    expect receive("bo") == "! You were silent for too long.\n"
   })
 }
 

@@ -1,8 +1,9 @@
-// Handles one connection: it runs each line that arrives, and sends what's in the player's outbox.
+// Handles one connection. One task runs each line that arrives, and another sends what's in the
+// player's outbox, so a player who is behind in reading can still act.
 import net
 import shared_state
 import tasks
-import server/listener
+import server/listener { EndReason }
 import ./command { Command }
 import ./crew { PlayerId }
 import ./harbor { Shared }
@@ -10,6 +11,14 @@ import ./help
 import ./refusal { Refusal }
 
 const max_line_size = 512
+
+// After a batch of replies, a player's next line is held until the batch goes out, or a long burst
+// would overflow their outbox. Holds use up `max_hold`, which is earned back by the time between
+// lines and by each batch that goes out. So someone who reads 256 KB a second gets every reply,
+// and a slower reader skips some but has their lines run on time.
+const batch_size = 32 << 10
+const max_hold = 1s
+const hold_per_batch = 125ms
 
 pub const options: listener.Options = listener.Options {
   idle_timeout: 1h,  // People think, and wait for their friends.
@@ -28,48 +37,102 @@ fn disconnect(id: PlayerId) {
 
 pub fn handle_connection(edit connection: listener.Connection) {
   session = Session { id: shared_state.change(Shared, (state, _) => state.connect()) }
-  tell(session.id, help.welcome)
-  loop {
-    outbox = shared_state.change(Shared, (state, _) => state.take_outbox(session.id))
-    connection.send(outbox.text)
-    if outbox.is_last { return }
+  (id, socket) = (session.id, connection.socket)
+  reply(id, help.welcome)
+  (ending, _) = tasks.all(() => hear_out(edit connection, id), () => send_outbox(socket, id))
+  if ending is some(reason) { fail reason }
+}
 
-    connection.mark_idle()
-    line = next_line(edit connection, session.id) else continue
-    if line.trim().is_empty() { continue }
-    run(session.id, command.parse(line)) catch reason { tell(session.id, "! {reason.message}") }
+// Frees the player's seat when their lines end, and returns why they did, unless the player quit.
+// Failing would cut off the replies that are still to be sent.
+fn hear_out(edit connection: listener.Connection, id: PlayerId) -> EndReason? {
+  var ending: EndReason? = none
+  run_lines(edit connection, id) catch reason { ending = reason }
+  shared_state.change(Shared, (state, tx) => state.dismiss(edit tx, id))
+  ending
+}
+
+fn run_lines(edit connection: listener.Connection, id: PlayerId) fails EndReason {
+  var hold_left = max_hold
+  loop {
+    // The replies to a burst of lines go out together.
+    if not connection.buffered().has('\n') { harbor.output_for(id).wake_all() }
+    began = Clock.monotonic()
+    next = next_line(edit connection, id)
+    hold_left = min(hold_left + (Clock.monotonic() - began), max_hold)
+
+    if next is some(line) and not line.trim().is_empty() {
+      {
+        order = command.parse(line)
+        run(id, order)
+        if order is :quit { return }
+      } catch reason {
+        reply(id, "! {reason.message}")
+      }
+    }
+
+    hold_for_replies(id, edit hold_left)
+
+    // What this line told the crew goes out before the next is run.
+    if tasks.sleep(0s) is not :woke { fail EndReason.aborted }
   }
 }
 
-// Returns none if there's something to send first.
+// Returns none for a line that's too long.
 fn next_line(edit connection: listener.Connection, id: PlayerId) -> List<u8>? {
-  connection.read_line_or(
-    max_line_size,
-    harbor.output_for(id),
-    () => shared_state.read(Shared, state => state.has_output(id)),
-  ) catch :too_long {
+  connection.mark_idle()
+  connection.read_line(max_line_size) catch :too_long {
     connection.skip_line()
-    tell(id, "! That line is too long.")
+    reply(id, "! That line is too long.")
     none
   }
 }
 
+// If there's a batch of replies in the outbox, waits for it to be taken.
+fn hold_for_replies(id: PlayerId, edit hold_left: Duration) {
+  if shared_state.read(Shared, state => state.reply_size(id)) < batch_size { return }
+  harbor.output_for(id).wake_all()
+  deadline = Clock.monotonic() + hold_left
+  hold_left = if harbor.room_for(id).wait(hold_left) is :woke {
+    deadline - Clock.monotonic() + hold_per_batch
+  } else {
+    0s
+  }
+}
+
+fn send_outbox(socket: net.Conn, id: PlayerId) fails EndReason {
+  while wait_for_output(id) {
+    outbox = shared_state.change(Shared, (state, tx) => state.take_outbox(edit tx, id))
+
+    // A shutdown cancels this task at once if the player has no line to run.
+    (ending, _) = as_cleanup(() => net.write_counted(socket, outbox.text, options.write_timeout))
+    if ending is not :sent { fail EndReason.aborted }
+    if outbox.is_last { return }
+  }
+}
+
+// Returns false if the task is canceled.
+fn wait_for_output(id: PlayerId) -> Bool {
+  harbor.output_for(id)
+    .wait_until(forever, () => shared_state.read(Shared, state => state.has_output(id)))
+}
+
 fn run(id: PlayerId, order: Command) fails Refusal {
   shared_state.change(Shared, (state, tx) => match order {
-    :help => state.tell(edit tx, id, help.commands)
-    :rules => state.tell(edit tx, id, help.rules)
-    :quit => state.dismiss(edit tx, id)
+    :help => state.reply(id, help.commands)
+    :rules => state.reply(id, help.rules)
+    :quit => state.reply(id, "Fair winds.")
     :join(canoe, name) => state.join(edit tx, id, canoe, name)
     :leave => state.leave(edit tx, id)
     :aboard(action) => state.act(edit tx, id, action)
   })
 }
 
-fn tell(id: PlayerId, text: Str) {
-  shared_state.change(Shared, (state, tx) => state.tell(edit tx, id, text))
+fn reply(id: PlayerId, text: Str) {
+  shared_state.change(Shared, (state, _) => state.reply(id, text))
 }
 
-pub fn send_goodbye(socket: net.Conn, reason: listener.EndReason) {
+pub fn send_goodbye(socket: net.Conn, reason: EndReason) {
   match reason {
     :full => _ = Net.write(socket, "! The server is full. Try again later.\n")
     :idle => _ = Net.write(socket, "! You were silent for too long.\n")

@@ -39,6 +39,7 @@ fn main() {
   }
 
   trade_in_the_last_watch(net.connect("127.0.0.1", port))
+  read_many_pages(net.connect("127.0.0.1", port))
 
   // On Windows, :term is a kill.
   stopped = exec.stop(server, :term, 10s)
@@ -55,6 +56,14 @@ fn trade_in_the_last_watch(client: net.Conn) {
   heard = read_until(client, "Fair winds.")
   if heard.count("\n  ann: ") != 4 { panic("plot and match didn't each use two signs") }
   if heard.count("\n  you alone: ") != 12 { panic("the log didn't have all twelve signs") }
+}
+
+// These are far more than the outbox and the sockets hold.
+fn read_many_pages(client: net.Conn) {
+  client.add("{"rules\n".repeat(2000)}quit\n".bytes)
+  var heard = ""
+  while client.next() is some(bytes) { heard.add(bytes.utf8_lossy()) }
+  if heard.count("THE VOYAGE") != 2000 or heard.contains("fell behind") { panic("missed a page") }
 }
 
 fn read_until(client: net.Conn, wanted: Str) -> Text {
