@@ -1,6 +1,8 @@
 // These tests run the real main on a simulated network and clock.
 import net
-import server/scenarios { checkpoint, close, send_sigterm, wait, write_bytes }
+import server/scenarios {
+  checkpoint, close, heal_network, host, partition, send_sigterm, wait, write_bytes,
+}
 import ./command { Name }
 import ./crew { Crew, Message, PlayerId }
 import ./fixtures { at, mark_at }
@@ -11,7 +13,7 @@ import ./refusal { Refusal }
 fn with_server(scenario: fn()) { with_seed("7", scenario) }
 
 fn with_seed(seed: Str, scenario: fn()) {
-  scenarios.run(main, settings: ["--listen", "127.0.0.1:8090", "--seed", seed], scenario)
+  scenarios.run(main, settings: ["--listen", "0.0.0.0:8090", "--seed", seed], scenario)
 }
 
 // Sends a line on the player's connection, and returns what arrives within a second.
@@ -178,9 +180,9 @@ test "whatever others send, a player who reads within a minute plays on" (
   })
 }
 
-// A connection that reads only when it's asked to, and only as much.
-fn connect_and_join(name: Str, server: net.Host = "127.0.0.1") -> net.Conn {
-  client = net.connect(server, 8090)
+// A connection from a machine of the player's own, which reads only when it's asked to.
+fn connect_and_join(name: Str) -> net.Conn {
+  client = host(name).run_function(() => net.connect("server", 8090))
   client.add("join tern {name}\n")
   _ = read_all(client)
   client
@@ -319,6 +321,93 @@ test "someone who sends many lines at once, and reads at full speed, gets every 
     page = send("ann", "rules")
     replies = write_bytes("ann", "rules\n".repeat(2000), 1m).bytes().utf8_lossy()
     expect replies.count(page) == 2000 and replies.size == 2000 * page.size
+  })
+}
+
+// Nothing passes either way until `heal_network`, and the connection stays open.
+fn cut_off(name: Str) { partition([host(name)]) }
+
+test "a player who's cut off leaves within 80 seconds of a vote, and can board again"
+    with scenarios {
+  with_server(() => {
+    board("tern", ["ann", "bo", "cy"])
+    di = connect_and_join("di")
+    take_turns([("ann", "sail"), ("bo", ""), ("cy", "")])
+    _ = read_all(di)
+    cut_off("di")
+
+    began = Clock.monotonic()
+    take_turns([("ann", "steer n"), ("bo", "steer n"), ("cy", "steer n")])
+    expect send("new", "join tern di").ends_with(refused(:canoe_full))
+    heard = write_bytes("ann", "", 2m).bytes().utf8_lossy()
+    expect 60s <= Clock.monotonic() - began <= 80s
+    for text in [heard, receive("bo"), receive("cy")] {
+      expect text.starts_with("di leaves the canoe.\n")
+        and text.contains("--- Watch 2: we sailed N.")
+    }
+
+    expect send("new", "join tern di")
+      .ends_with("You can vote now, and you'll have a post in the next watch.\n")
+  })
+}
+
+// Puts Ann and Bo at sea, and returns Bo's connection.
+fn set_sail_with_bo() -> net.Conn {
+  board("tern", ["ann"])
+  bo = connect_and_join("bo")
+  _ = send("ann", "sail")
+  _ = read_all(bo)
+  bo
+}
+
+const ann_points = "ann thinks we're near S14.\n"
+
+test "further lines don't keep a lost player's seat, and their name gets none of their signs"
+    with scenarios {
+  with_server(() => {
+    bo = set_sail_with_bo()
+    cut_off("bo")
+    for _ in 0..6 {
+      expect send("ann", "point S14") == ann_points
+      expect send("new", "join tern bo").ends_with(refused(:name_taken))
+      wait(9.8s)
+    }
+
+    expect send("ann", "point S14") == ann_points
+    expect write_bytes("ann", "", 19s).bytes().utf8_lossy() == "bo leaves the canoe.\n"
+    expect send("ann", "ask stars") == empty_post
+    expect send("new", "join tern bo").starts_with("bo comes aboard.")
+    expect send("new", "log") == "Watch 1: sailed NW\n  ann pointed at S14\n"
+    expect read_all(bo) == ""
+  })
+}
+
+test "a break of 30 seconds costs nothing" with scenarios {
+  with_server(() => {
+    bo = set_sail_with_bo()
+    cut_off("bo")
+    _ = send("ann", "point S14")
+    wait(30s)
+    expect read_all(bo) == ""
+    heal_network()
+    wait(1s)
+    expect read_all(bo) == ann_points
+    wait(2m)
+    bo.add("look\nlog\n")
+    heard = read_all(bo)
+    expect heard.contains("  bo reads the stars.\n") and heard.contains("you alone: {first_star}\n")
+  })
+}
+
+test "a player who only listens keeps their seat and their name" with scenarios {
+  with_server(() => {
+    bo = set_sail_with_bo()
+    _ = receive("new")
+    for _ in 0..30 {
+      expect send("ann", "point S14") == ann_points and read_all(bo) == ann_points
+      expect send("new", "join tern bo") == refused(:name_taken)
+      wait(10s)
+    }
   })
 }
 
