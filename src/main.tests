@@ -411,6 +411,57 @@ test "a player who only listens keeps their seat and their name" with scenarios 
   })
 }
 
+// What a player had sent when their network went dead.
+table Typed    | text: Str {
+  nothing      | ""
+  half_a_line  | "ste"
+  endless_line | too_long_line
+}
+
+type Quiet = Int where 0 <= it <= 300
+type Missed = Int where 1 <= it <= 1500
+type Break = Int where 0 <= it < 59
+
+test "a seat is lost 60 to 80 seconds after the first missed line, and never to shorter breaks" (
+  breaks: [Break; 2],
+  typed: Typed,
+  quiet: Quiet,
+  first_lines: Missed,
+  later: Noise?,
+) with scenarios {
+  with_server(() => {
+    board("tern", ["ann", "cy"])
+    bo = connect_and_join("bo")
+    take_turns([("cy", "sail"), ("ann", "")])
+    _ = read_all(bo)
+    bo.add(typed.text)
+    for length in breaks {
+      cut_off("bo")
+      _ = send("ann", "point S14")
+      wait(Duration.from_seconds(length))
+      heal_network()
+      expect tasks.limit_waits(1s, () => bo.next())?.utf8_lossy() == ann_points
+    }
+
+    wait(Duration.from_seconds(quiet))
+    expect receive("cy") == ann_points.repeat(2)
+    cut_off("bo")
+    began = Clock.monotonic()
+    flood_the_crew("point k7\n".repeat(first_lines))
+    loop {
+      if later is some(noise) { _ = send("ann", noise.text.replace("NAME", "ann")) }
+      wait(2s)
+      has_left = receive("cy").contains("bo leaves the canoe.")
+      elapsed = Clock.monotonic() - began
+      expect elapsed <= 80s
+      if has_left {
+        expect elapsed >= 60s
+        break
+      }
+    }
+  })
+}
+
 test "a shutdown doesn't wait for an idle player" with scenarios {
   with_server(() => {
     board("tern", ["ann"])
