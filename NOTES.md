@@ -17,6 +17,8 @@
 10. No plot, log or review tells me anything of an observation, past or present, that was neither mine nor shared, beyond what the true track shows after the voyage.
 11. No two players have the same post, and a refused `take` changes nothing.
 12. My "you alone" lines are exactly the unshared signs that I've been told on this voyage since I last boarded, whichever posts I had.
+13. A crewmate whose network dies leaves within 80 seconds of the first line that they miss, and can then board again.
+14. Nobody gets my seat, my post or my "you alone" lines by typing my name while I'm still aboard.
 
 ## Other rules
 The game's `rules` and `help` pages (src/help.stet) give the rules of play. These are the rest.
@@ -51,4 +53,5 @@ The game's `rules` and `help` pages (src/help.stet) give the rules of play. Thes
 - A player who falls 64 KB behind keeps their seat. They skip the lines that were waiting, and are told so.
 - A player's lines are acted on in order and within two seconds, however far behind they are in reading. `quit`, or the end of their input, frees their seat as quickly, and they're still sent what was waiting.
 - Someone who sends many lines at once gets every reply if they read at full speed, which is 256 KB a second or more. Their lines then run at the pace that they read.
-- A player is disconnected after an hour of silence, or if their connection stalls: it's backed up, and shows no progress for a minute.
+- A connection is lost once something sent to it has waited a minute with none of it received, however little was sent. Further lines don't put that off, and nor do the player's own. They leave about 10 seconds later, and a connection that receives something by then is kept.
+- With nothing waiting for it, a dead connection is noticed after about three minutes. A connected player is disconnected after an hour of silence.

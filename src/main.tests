@@ -1,19 +1,24 @@
 // These tests run the real main on a simulated network and clock.
 import net
-import server/scenarios {
-  checkpoint, close, heal_network, host, partition, send_sigterm, wait, write_bytes,
-}
+import server/scenarios { checkpoint, close, host, send_sigterm, wait, write_bytes }
 import ./command { Name }
 import ./crew { Crew, Message, PlayerId }
 import ./fixtures { at, mark_at }
 import ./grid
 import ./help
+import ./outages { CountingNet, HeldBytes, Outages, cut_off, restore_network }
 import ./refusal { Refusal }
+
+with Outages = HeldBytes {}
+
+fn main_with_outages() -> u8 {
+  with Net = CountingNet {} { main() }
+}
 
 fn with_server(scenario: fn()) { with_seed("7", scenario) }
 
 fn with_seed(seed: Str, scenario: fn()) {
-  scenarios.run(main, settings: ["--listen", "0.0.0.0:8090", "--seed", seed], scenario)
+  scenarios.run(main_with_outages, settings: ["--listen", "0.0.0.0:8090", "--seed", seed], scenario)
 }
 
 // Sends a line on the player's connection, and returns what arrives within a second.
@@ -113,6 +118,20 @@ test "a player who stops reading is dropped, and delays nobody" with scenarios {
     for _ in 0..10 { expect send("ann", speech).count("ann says") == 40 }
     wait(2m)
     expect receive("ann") == "bo leaves the canoe.\n"
+  })
+}
+
+test "typing doesn't keep the seat of a player who receives nothing" with scenarios {
+  with_server(() => {
+    bo = board_with_bo()
+    bo.add("rules\n".repeat(100))
+    for _ in 0..6 {
+      wait(9s)
+      bo.add("say Still here\n")
+      expect receive("cy") == "bo says: Still here\n"
+    }
+
+    expect write_bytes("cy", "", 25s).bytes().utf8_lossy() == "bo leaves the canoe.\n"
   })
 }
 
@@ -324,9 +343,6 @@ test "someone who sends many lines at once, and reads at full speed, gets every 
   })
 }
 
-// Nothing passes either way until `heal_network`, and the connection stays open.
-fn cut_off(name: Str) { partition([host(name)]) }
-
 test "a player who's cut off leaves within 80 seconds of a vote, and can board again"
     with scenarios {
   with_server(() => {
@@ -389,7 +405,7 @@ test "a break of 30 seconds costs nothing" with scenarios {
     _ = send("ann", "point S14")
     wait(30s)
     expect read_all(bo) == ""
-    heal_network()
+    restore_network()
     wait(1s)
     expect read_all(bo) == ann_points
     wait(2m)
@@ -439,7 +455,7 @@ test "a seat is lost 60 to 80 seconds after the first missed line, and never to 
       cut_off("bo")
       _ = send("ann", "point S14")
       wait(Duration.from_seconds(length))
-      heal_network()
+      restore_network()
       expect tasks.limit_waits(1s, () => bo.next())?.utf8_lossy() == ann_points
     }
 

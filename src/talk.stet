@@ -8,6 +8,7 @@ import ./command { Command }
 import ./crew { PlayerId }
 import ./harbor { Shared }
 import ./help
+import ./link as links { Link }
 import ./refusal { Refusal }
 
 const max_line_size = 512
@@ -100,21 +101,24 @@ fn hold_for_replies(id: PlayerId, edit hold_left: Duration) {
   }
 }
 
-fn send_outbox(socket: net.Conn, id: PlayerId) fails EndReason {
-  while wait_for_output(id) {
-    outbox = shared_state.change(Shared, (state, tx) => state.take_outbox(edit tx, id))
+fn send_outbox(socket: net.ConnId, id: PlayerId) fails EndReason {
+  var link = Link(socket)
+  loop {
+    has_output = harbor.output_for(id).wait_until(
+      if link.is_clear() { forever } else { links.check_interval },
+      () => shared_state.read(Shared, state => state.has_output(id)),
+    )
 
     // A shutdown cancels this task at once if the player has no line to run.
-    (ending, _) = as_cleanup(() => net.write_counted(socket, outbox.text, options.write_timeout))
-    if ending is not :sent { fail EndReason.aborted }
-    if outbox.is_last { return }
+    if has_output {
+      outbox = shared_state.change(Shared, (state, tx) => state.take_outbox(edit tx, id))
+      as_cleanup(() => link.send(outbox.text))
+      if outbox.is_last { return }
+    } else {
+      if tasks.is_canceled() { return }
+      link.check()
+    }
   }
-}
-
-// Returns false if the task is canceled.
-fn wait_for_output(id: PlayerId) -> Bool {
-  harbor.output_for(id)
-    .wait_until(forever, () => shared_state.read(Shared, state => state.has_output(id)))
 }
 
 fn run(id: PlayerId, order: Command) fails Refusal {
