@@ -92,11 +92,14 @@ test "a mistake is explained, and the connection stays open" with scenarios {
   })
 }
 
+const name_taken = "! Someone aboard has that name. If you were cut off, try again in a minute.\n"
+const canoe_full = "! That canoe is full. If you were cut off, try again in a minute.\n"
+
 test "leaving, quitting or hanging up frees a name" with scenarios {
   way = each("leave", "quit", "hang up")
   with_server(() => {
     board("tern", ["ann", "bo"])
-    expect send("other", "join tern bo").ends_with("! Someone aboard has that name.\n")
+    expect send("other", "join tern bo").ends_with(name_taken)
     if way == "hang up" { close("bo") } else { _ = send("bo", way) }
     expect receive("ann") == "bo leaves the canoe.\n"
     expect send("other", "join tern bo").starts_with("bo comes aboard. Crew: ann, bo.\n")
@@ -107,7 +110,7 @@ test "of six who join at once, four get a seat" with scenarios {
   with_server(() => {
     replies = simulate(only: [], () => tasks.map_index(6, i => send("p{i}", "join tern p{i}")))
     expect replies.count(reply => reply.contains("comes aboard")) == 4
-    expect replies.count(reply => reply.ends_with("! That canoe is full.\n")) == 2
+    expect replies.count(reply => reply.ends_with(canoe_full)) == 2
   })
 }
 
@@ -354,7 +357,7 @@ test "a player who's cut off leaves within 80 seconds of a vote, and can board a
 
     began = Clock.monotonic()
     take_turns([("ann", "steer n"), ("bo", "steer n"), ("cy", "steer n")])
-    expect send("new", "join tern di").ends_with(refused(:canoe_full))
+    expect send("new", "join tern di").ends_with(canoe_full)
     heard = write_bytes("ann", "", 2m).bytes().utf8_lossy()
     expect 60s <= Clock.monotonic() - began <= 80s
     for text in [heard, receive("bo"), receive("cy")] {
@@ -385,7 +388,7 @@ test "further lines don't keep a lost player's seat, and their name gets none of
     cut_off("bo")
     for _ in 0..6 {
       expect send("ann", "point S14") == ann_points
-      expect send("new", "join tern bo").ends_with(refused(:name_taken))
+      expect send("new", "join tern bo").ends_with(name_taken)
       wait(9.8s)
     }
 
@@ -421,7 +424,7 @@ test "a player who only listens keeps their seat and their name" with scenarios 
     _ = receive("new")
     for _ in 0..30 {
       expect send("ann", "point S14") == ann_points and read_all(bo) == ann_points
-      expect send("new", "join tern bo") == refused(:name_taken)
+      expect send("new", "join tern bo") == name_taken
       wait(10s)
     }
   })

@@ -6,8 +6,8 @@ pub table Refusal  | message: Str {
   bad_name         | "Type: join CANOE NAME, each of 1 to 20 letters or digits."
   not_aboard       | "Board a canoe first: join CANOE NAME"
   already_aboard   | "You're already aboard. To change canoes, first: leave"
-  name_taken       | "Someone aboard has that name."
-  canoe_full       | "That canoe is full."
+  name_taken       | "Someone aboard has that name. If you were cut off, try again in a minute."
+  canoe_full       | "That canoe is full. If you were cut off, try again in a minute."
   not_at_sea       | "We're ashore. To begin a voyage: sail"
   already_shared   | "The crew has already heard that in this watch."
   no_shares_left   | "The crew has no shares left."
