@@ -174,7 +174,7 @@ test "whatever others send, a player who reads within a minute plays on" (
 
     // This fills Bo's socket, and nearly fills the outbox behind it.
     for _ in 0..4 {
-      _ = send(name, "say {"a".repeat(500)}\n".repeat(60))
+      _ = send(name, "say {"a".repeat(500)}\n".repeat(53))
       news.add(receive("cy"))
     }
 

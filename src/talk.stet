@@ -91,7 +91,7 @@ fn next_line(edit connection: listener.Connection, id: PlayerId) -> List<u8>? {
 
 // If there's a batch of replies in the outbox, waits for it to be taken.
 fn hold_for_replies(id: PlayerId, edit hold_left: Duration) {
-  if shared_state.read(Shared, state => state.reply_size(id)) < batch_size { return }
+  if reply_size(id) < batch_size { return }
   harbor.output_for(id).wake_all()
   deadline = Clock.monotonic() + hold_left
   hold_left = if harbor.room_for(id).wait(hold_left) is :woke {
@@ -101,18 +101,24 @@ fn hold_for_replies(id: PlayerId, edit hold_left: Duration) {
   }
 }
 
+fn reply_size(id: PlayerId) -> Size { shared_state.read(Shared, state => state.reply_size(id)) }
+
+// A shutdown cancels this as soon as the player has no line to run, so it sends as a cleanup.
 fn send_outbox(socket: net.ConnId, id: PlayerId) fails EndReason {
-  var link = Link(socket)
+  var link = Link(socket, harbor.output_for(id))
   loop {
     has_output = harbor.output_for(id).wait_until(
       if link.is_clear() { forever } else { links.check_interval },
       () => shared_state.read(Shared, state => state.has_output(id)),
     )
 
-    // A shutdown cancels this task at once if the player has no line to run.
     if has_output {
       outbox = shared_state.change(Shared, (state, tx) => state.take_outbox(edit tx, id))
-      as_cleanup(() => link.send(outbox.text))
+
+      // Pacing is for a crewmate's flood, and would only hold up a player's own burst.
+      as_cleanup(
+        () => link.send(outbox.text, () => outbox.reply_size + reply_size(id) < batch_size)
+      )
       if outbox.is_last { return }
     } else {
       if tasks.is_canceled() { return }
