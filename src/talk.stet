@@ -93,12 +93,13 @@ fn next_line(edit connection: listener.Connection, id: PlayerId) -> List<u8>? {
 fn hold_for_replies(id: PlayerId, edit hold_left: Duration) {
   if reply_size(id) < batch_size { return }
   harbor.output_for(id).wake_all()
+
+  // Even the shortest wait can take a millisecond, and a burst has thousands of lines.
+  if hold_left <= 0s { return }
   deadline = Clock.monotonic() + hold_left
-  hold_left = if harbor.room_for(id).wait(hold_left) is :woke {
-    deadline - Clock.monotonic() + hold_per_batch
-  } else {
-    0s
-  }
+  was_taken = harbor.room_for(id).wait(hold_left) is :woke
+  hold_left = deadline - Clock.monotonic()
+  if was_taken { hold_left += hold_per_batch }
 }
 
 fn reply_size(id: PlayerId) -> Size { shared_state.read(Shared, state => state.reply_size(id)) }

@@ -40,6 +40,7 @@ fn main() {
 
   trade_in_the_last_watch(net.connect("127.0.0.1", port))
   read_many_pages(net.connect("127.0.0.1", port))
+  vote_without_reading(net.connect("127.0.0.1", port), net.connect("127.0.0.1", port))
 
   // On Windows, :term is a kill.
   stopped = exec.stop(server, :term, 10s)
@@ -64,6 +65,18 @@ fn read_many_pages(client: net.Conn) {
   var heard = ""
   while client.next() is some(bytes) { heard.add(bytes.utf8_lossy()) }
   if heard.count("THE VOYAGE") != 2000 or heard.contains("fell behind") { panic("missed a page") }
+}
+
+// Bo's vote comes after 20 MB of replies, and he reads none of them.
+fn vote_without_reading(ann: net.Conn, bo: net.Conn) {
+  bo.add("join deaf bo\nsail\n".bytes)
+  _ = read_until(bo, "--- Watch 1:")
+  ann.add("join deaf ann\n".bytes)
+  _ = read_until(ann, "--- Watch 1:")
+  began = Clock.monotonic()
+  bo.add("{"rules\n".repeat(10_000)}steer n\n".bytes)
+  _ = read_until(ann, "bo would steer N.")
+  if Clock.monotonic() - began > 2s { panic("a vote was late") }
 }
 
 fn read_until(client: net.Conn, wanted: Str) -> Text {
