@@ -22,7 +22,7 @@
 
 ## Other rules
 The game's `rules` and `help` pages (src/help.stet) give the rules of play. These are the rest.
-- Boarding stays open at sea, so that a late friend or a dropped player can get in. A canoe's name is its password, and the welcome and README.md say to choose one that strangers won't guess.
+- Boarding stays open at sea, so that a late friend or a dropped player can get in. A canoe's name is its password, and the welcome says to choose one that strangers won't guess. Guessing isn't slowed, and no name is refused for being easy.
 - There's no talk at sea. A crew that invents a code only spoils its own game.
 - The possible positions, which weigh the clues of every watch, show only after the voyage. Marks never narrow them.
 - "We haven't landed yet" isn't a clue, so a square beside the goal can stay possible while the voyage goes on.

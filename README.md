@@ -7,7 +7,9 @@ A cooperative navigation game for one to four players, inspired by Pacific wayfi
     stet build
     tmp/main --listen 127.0.0.1:4040
 
-Each player connects with a line client, such as `nc 127.0.0.1 4040`, and joins the same canoe. A canoe's name is its password, so choose one that strangers won't guess. Deckhands take the spare posts, so you can also try it alone:
+Each player connects with a line client, such as `nc 127.0.0.1 4040`, and joins the same canoe. A canoe's name is its password, and the server doesn't slow down guessing. One connection can try 20,000 names in a tenth of a second, so a single word is found at once, however rare it is. Use two unrelated words with digits between them, in at most 20 characters, and not the name in the example below.
+
+Deckhands take the spare posts, so you can also try it alone:
 
     join tern58kelp ann
     rules
