@@ -1,7 +1,6 @@
 # Notes
 
 ## Open questions about the spec
-- Should a crewmate be able to `ask` for or `take` my old post in the watch in which I traded it away? The ticket for `take` says that its deckhand "can be asked or traded with like any other", but that would tell them an observation that I never shared, against rule 4. Rule 4 is kept: until the next watch, or until that sign is shared, they're refused.
 - How fast is "full speed"? A line has to be acted on within two seconds, and someone who sends many lines at once and reads at full speed has to get every reply. For megabytes of replies, both can't hold without unlimited memory. At 256 KB a second or more, every reply is kept, and a vote at the end of the burst waits its turn. Below about half of that, the vote is on time and replies are skipped. In between, it's late and replies are skipped.
 
 ## Rules that must always hold
@@ -42,7 +41,7 @@ The game's `rules` and `help` pages (src/help.stet) give the rules of play. Thes
 - A sign can be shared once in a watch.
 - Posts go in order of boarding: long swell, stars, birds, cross swell. They rotate among the players for each new voyage, which any member may begin, as if nobody had traded.
 - `take SIGN` trades your post for a deckhand's at once. The crew is told, and you're given the new post's sign, even if it's been shared. It costs no share, and leaves your vote and marks alone. `share` and `look` go by the new post, which is yours until you leave or the voyage ends.
-- You may trade once in a voyage, and count as a new player if you leave and board again. `take` is refused ashore, with no post, after your trade, or for a post that isn't a deckhand's, such as an empty one.
+- You may trade once in a voyage, and count as a new player if you leave and board again, since a second connection would show you as much. `take` is refused ashore, with no post, after your trade, or for a post that isn't a deckhand's, such as an empty one.
 - A deckhand takes over the post that you traded away. In that watch, while its sign is unshared, only you can `ask` for it, which shares it, and nobody can `take` it. The others' `look` says so. If you leave then, it's empty, like your new post.
 - When a player with a post leaves at sea, by `leave`, `quit` or a lost connection, that post is empty for the rest of the watch, even if they board again. `look` shows it as empty, and `ask` for it is refused. A clue that they'd shared stays. A player or a deckhand takes the post in the next watch or voyage, which is at once if the leaving completes the vote.
 - Someone who boards at sea votes at once, and gets a post in the next watch.
