@@ -98,16 +98,20 @@ def further_lines_do_not_keep_a_seat():
     assert "you alone" not in again.ask("join two bo\nlog\nquit", "Fair winds.")
 
 
-def a_short_break_costs_nothing():
-    ann, bo = set_sail("three", "ann", "bo")
+def a_short_break_costs_nothing(seconds=30):
+    ann, bo = set_sail(f"three{seconds}", "ann", "bo")
     bo.cut_off()
     ann.send("point S14")
-    time.sleep(30)
+    time.sleep(seconds)
     bo.restore()
     bo.read_until("ann thinks we're near S14.")
     time.sleep(120)
     bo.ask("look", "bo reads the stars.")
     bo.ask("log", "you alone: the Paddle star rises on the starboard quarter")
+
+
+def a_break_of_nearly_a_minute_costs_nothing():
+    a_short_break_costs_nothing(59)
 
 
 def a_listener_keeps_their_seat():
@@ -158,6 +162,7 @@ CASES = [
     a_lost_seat_comes_free,
     further_lines_do_not_keep_a_seat,
     a_short_break_costs_nothing,
+    a_break_of_nearly_a_minute_costs_nothing,
     a_listener_keeps_their_seat,
     a_flood_does_not_delay_a_vote,
     a_flood_does_not_cost_a_slow_reader_their_seat,
