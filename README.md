@@ -41,7 +41,7 @@ Start the server with `--seed 7` to get the same voyage every time. There are no
 
 Connect again, and `join` the same canoe. If your network died without closing the old connection, that still holds your seat and your name, and `join` may be refused until it's dropped. That takes up to 80 seconds from the first line that you miss, so a crewmate's vote or `point` starts the clock. If nothing is sent to you, it takes about three minutes. You come back as a new player: you can vote at once and get a post in the next watch, and your marks stay, but your "you alone" lines are gone.
 
-Any player who receives nothing for a minute, while something is waiting for them, is dropped. A shorter break costs nothing if the waiting lines get through in time. TCP tries them less and less often, so a break of well over half a minute may still cost you your seat. While you're connected, you may be silent for an hour.
+Any player who receives nothing for a minute, while something is waiting for them, is dropped. A shorter break costs nothing, though if the server isn't on Linux, one of over half a minute may cost you your seat. While you're connected, you may be silent for an hour.
 
 ## What's proved
 
@@ -88,7 +88,7 @@ Any player who receives nothing for a minute, while something is waiting for the
 - They end at observations, squares and symbols, and don't say that the printed text is right.
 - The proof about secrets covers the messages meant for each player. It says nothing of delivering them or of timing, and a quick reply to `sail` is a weak hint of a following current.
 - It also takes the currents to be unrelated to the chart, though one seed makes both, and anyone who knows the seed knows the voyage. A short `--seed`, such as a date, can be found from the chart in seconds. Without `--seed` there are 2^64 to try.
-- The proofs about votes assume that the player is still aboard, and that the server has read their line. That their line is read within two seconds, and that nobody else can get them disconnected, are only tested. On a very slow connection, a crewmate's flood of messages can cost them their seat.
+- The proofs about votes assume that the player is still aboard, and that the server has read their line. That their line is read within two seconds, and that nobody else can get them disconnected, are only tested. The server only sees what a player's system acknowledges, and that comes in steps. So in a crewmate's flood, someone whose client reads much less than 1 KB a second can seem to receive nothing for a minute, and be dropped.
 
 ## What's checked as it runs
 
@@ -99,6 +99,6 @@ Each voyage is checked as it's invented, and thrown away unless it can be won. I
 - **The printed text.** Tests on generated oceans and voyages read it back: every square of each sign's chart, with its legend, and which way the birds fly from it; what's noticed, shared, logged and matched in each watch; every square of a plot, with its letters and counts; and the review's track, bars, counts and ending, what it says of each mark, and every square of each watch's chart.
 - **The "you alone" lines.** A log has just the unshared signs that its reader was told, in order, whoever comes, goes or trades. After the voyage, where the proof about secrets stops, they still go to nobody else.
 - **Delivery.** Each connection gets just what its own crew addressed to it. A player who falls behind is told that lines were skipped, and plays on. Their own lines are still acted on in order, within two seconds. One who sends 2,000 lines at once and reads at full speed gets every reply.
-- **Lost connections.** A player whose network dies leaves 60 to 80 seconds after the first line that they miss, and can board again. Until then, nobody can take their name.
+- **Lost connections.** A player whose network dies leaves 60 to 80 seconds after the first line that they miss, and can board again. Until then, nobody can take their name. A break of 59 seconds costs nothing, and a player who reads 1 KB a second keeps their seat through a flood. slow/networks.py tries these on real sockets, over loopback. It takes five minutes, so run it by hand after a change to src/link.stet or src/talk.stet.
 - **Variety.** Without `--seed`, voyages differ. The current may flow any way, whatever the swells, and usually holds.
 - Reading commands, which plots are refused, the reason given for a refused trade, laying out islands, giving out seats and posts, that a deckhand answers, that a lost connection counts as leaving, and slow, silent or racing players.

@@ -4,7 +4,10 @@ import net
 import tasks
 import server/listener { EndReason }
 
-// This is a minute, and time for the system to try again after a break that's nearly that long.
+// A break of up to `max_break` costs nothing. The system sends again at `last_try`, and that has
+// until `max_wait` to arrive.
+const max_break = 60s
+const last_try = 63s
 const max_wait = 70s
 pub const check_interval = 1s
 
@@ -23,6 +26,7 @@ pub type Link {
   unreceived: Int = 0,           // As of the last check, plus what's been written since.
   waiting_since: MonotonicTime,  // None of that has been seen to arrive since this time.
   recovers_at: MonotonicTime,    // From its latest stall.
+  has_timeout: Bool = false,
 }
 
 pub fn Link.new(socket: net.ConnId, more_to_send: tasks.Notify) -> Link {
@@ -68,4 +72,16 @@ pub fn Link.check(edit self) fails EndReason {
   waited = now - @waiting_since
   if waited >= max_wait { fail EndReason.aborted }
   if waited >= stall_time { @recovers_at = now + recovery_time }
+
+  // A try in the first half of a break is always followed by another soon enough.
+  @set_timeout(max_break / 2 <= waited < max_break)
+}
+
+// TCP doubles the time between its tries, so its next after a break could be a minute away. But
+// Linux never sets that timer beyond a socket's timeout, and if the timeout has been lifted when
+// the timer ends, it tries again. A system without this option just keeps its own times.
+fn Link.set_timeout(edit self, is_on: Bool) {
+  if is_on == @has_timeout { return }
+  @has_timeout = is_on
+  _ = Sockets.set_option(@socket, :user_timeout, :time(if is_on { last_try } else { 0s }))
 }
