@@ -2,6 +2,7 @@
 
 ## Open questions about the spec
 - How fast is "full speed"? A line has to be acted on within two seconds, and someone who sends many lines at once and reads at full speed has to get every reply. For megabytes of replies, both can't hold without unlimited memory. At 256 KB a second or more, every reply is kept, and a vote at the end of the burst waits its turn. Below about half of that, the vote is on time and replies are skipped. In between, it's late and replies are skipped.
+- Does a client that reads much less than 1 KB a second "keep receiving" (rule 7)? Its system may acknowledge nothing for over a minute in a flood, just as if it had stopped, so it's dropped.
 
 ## Rules that must always hold
 1. What I sense is true: it follows from the canoe's place and heading, and an island between me and a swell blocks it.
@@ -49,7 +50,7 @@ The game's `rules` and `help` pages (src/help.stet) give the rules of play. Thes
 - On the review's track, a square that was visited twice shows the later watch. So does one that was marked twice, on a plot.
 - A canoe and its voyage are forgotten when the last member leaves.
 - Commands and names ignore case. A name has 1 to 20 ASCII letters or digits, and a line has at most 512 bytes. A refused line gets a reply that begins with `!`, and the connection stays open.
-- A player who falls 64 KB behind keeps their seat. They skip the lines that were waiting, and are told so.
+- A player who falls 64 KB behind keeps their seat. They skip the lines that were waiting, and are told so. A crewmate's flood is sent at most 16 KB at a time, so a distant player falls behind in one sooner.
 - A player's lines are acted on in order and within two seconds, however far behind they are in reading. `quit`, or the end of their input, frees their seat as quickly, and they're still sent what was waiting.
 - Someone who sends many lines at once gets every reply if they read at full speed, which is 256 KB a second or more. Their lines then run at the pace that they read.
 - A connection is lost once something sent to it has waited a minute with none of it received, however little was sent. Further lines don't put that off, and nor do the player's own. They leave about 10 seconds later, and a connection that receives something by then is kept.
