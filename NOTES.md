@@ -1,9 +1,5 @@
 # Notes
 
-## Open questions about the spec
-- How fast is "full speed"? A line has to be acted on within two seconds, and someone who sends many lines at once and reads at full speed has to get every reply. For megabytes of replies, both can't hold without unlimited memory. At 256 KB a second or more, every reply is kept, and a vote at the end of the burst waits its turn. Below about half of that, the vote is on time and replies are skipped. In between, it's late and replies are skipped.
-- Does a client that reads much less than 1 KB a second "keep receiving" (rule 7)? Its system may acknowledge nothing for over a minute in a flood, just as if it had stopped, so it's dropped.
-
 ## Rules that must always hold
 1. What I sense is true: it follows from the canoe's place and heading, and an island between me and a swell blocks it.
 2. The possible positions always include the place where we really were.

@@ -43,6 +43,10 @@ Connect again, and `join` the same canoe. If your network died without closing t
 
 Any player who receives nothing for a minute, while something is waiting for them, is dropped. A shorter break costs nothing, though if the server isn't on Linux, one of over half a minute may cost you your seat. While you're connected, you may be silent for an hour.
 
+### If you read slowly
+
+You count as receiving while your system acknowledges something each minute. If you send many lines at once, you get every reply as long as you read at full speed, which is 256 KB a second. Your vote may wait behind a huge burst of your own.
+
 ## What's proved
 
 **The signs**
