@@ -24,7 +24,21 @@ fn with_seed(seed: Str, scenario: fn()) {
 // Sends a line on the player's connection, and returns what arrives within a second.
 fn send(player: Str, line: Str) -> Text { write_bytes(player, "{line}\n", 1s).bytes().utf8_lossy() }
 
-fn receive(player: Str) -> Text { write_bytes(player, "", 1s).bytes().utf8_lossy() }
+// Returns the first that the player hears in this time, and whatever follows without a pause.
+fn receive(player: Str, patience: Duration = 1s) -> Text {
+  write_bytes(player, "", patience).bytes().utf8_lossy()
+}
+
+// Each sends a line in turn, and then has nothing left to read.
+fn take_turns(turns: [(Str, Str)]) {
+  for (player, line) in turns { _ = send(player, line) }
+  for (player, _) in turns { _ = receive(player) }
+}
+
+fn all_steer(players: [Str], heading: Str) {
+  line = "steer {heading}"
+  take_turns(players.map(player => (player, line[..])))
+}
 
 // Puts the players in one canoe, with nothing left to read.
 fn board(canoe: Str, players: [Str]) {
@@ -32,10 +46,22 @@ fn board(canoe: Str, players: [Str]) {
   for player in players { _ = receive(player) }
 }
 
-fn set_sail(players: [Str]) {
-  board("tern", players)
+// Begins a voyage for these players of the canoe tern, who then have nothing left to read.
+fn set_out(players: [Str]) {
   _ = send(players[0], "sail")
   for player in players { _ = receive(player) }
+}
+
+fn set_sail(players: [Str]) {
+  board("tern", players)
+  set_out(players)
+}
+
+// The ways to leave a canoe.
+type Exit = leave | quit | hang_up
+
+fn depart(player: Str, way: Exit) {
+  if way == :hang_up { close(player) } else { _ = send(player, way.name) }
 }
 
 test "talk stays within a canoe" with scenarios {
@@ -96,11 +122,11 @@ const name_taken = "! Someone aboard has that name. If you were cut off, try aga
 const canoe_full = "! That canoe is full. If you were cut off, try again in a minute.\n"
 
 test "leaving, quitting or hanging up frees a name" with scenarios {
-  way = each("leave", "quit", "hang up")
+  way = each(Exit.all)
   with_server(() => {
     board("tern", ["ann", "bo"])
     expect send("other", "join tern bo").ends_with(name_taken)
-    if way == "hang up" { close("bo") } else { _ = send("bo", way) }
+    depart("bo", way)
     expect receive("ann") == "bo leaves the canoe.\n"
     expect send("other", "join tern bo").starts_with("bo comes aboard. Crew: ann, bo.\n")
   })
@@ -126,7 +152,7 @@ test "a player who stops reading is dropped, and delays nobody" with scenarios {
 
 test "typing doesn't keep the seat of a player who receives nothing" with scenarios {
   with_server(() => {
-    bo = board_with_bo()
+    bo = board_with_client(["ann", "bo", "cy"], "bo")
     bo.add("rules\n".repeat(100))
     for _ in 0..6 {
       wait(9s)
@@ -134,7 +160,7 @@ test "typing doesn't keep the seat of a player who receives nothing" with scenar
       expect receive("cy") == "bo says: Still here\n"
     }
 
-    expect write_bytes("cy", "", 25s).bytes().utf8_lossy() == "bo leaves the canoe.\n"
+    expect receive("cy", 25s) == "bo leaves the canoe.\n"
   })
 }
 
@@ -225,12 +251,23 @@ fn read_slowly(client: net.Conn, bytes_per_second: Int) {
   }
 }
 
-// Puts Ann, Bo and Cy in one canoe, and returns Bo's connection.
-fn board_with_bo() -> net.Conn {
-  board("tern", ["ann"])
-  bo = connect_and_join("bo")
-  board("tern", ["cy"])
-  bo
+// Puts the players in the canoe tern in this order, and returns the connection of the one who has a
+// machine of their own. Nobody has anything left to read.
+fn board_with_client(players: [Str], own: Str) -> net.Conn {
+  seat = players.find(own) else panic("they're one of the players")
+  board("tern", players[..seat])
+  client = connect_and_join(own)
+  board("tern", players[seat + 1..])
+  for player in players[..seat] { _ = receive(player) }
+  _ = read_all(client)
+  client
+}
+
+fn set_sail_with_client(players: [Str], own: Str) -> net.Conn {
+  client = board_with_client(players, own)
+  set_out(players.filter(player => player != own))
+  _ = read_all(client)
+  client
 }
 
 // Ann sends these lines, and she and Cy read all that comes of them.
@@ -238,7 +275,7 @@ fn flood_the_crew(lines: Str) { _ = tasks.all(() => send("ann", lines), () => re
 
 test "a crewmate's flood doesn't hold up a slow reader's vote" with scenarios {
   with_server(() => {
-    bo = board_with_bo()
+    bo = board_with_client(["ann", "bo", "cy"], "bo")
     tasks.cancel_when(
       () => {
         flood_the_crew("sail")
@@ -291,7 +328,7 @@ test "however far behind a player is, their lines are acted on in order within t
   deed: Deed,
 ) with scenarios {
   with_server(() => {
-    bo = board_with_bo()
+    bo = board_with_client(["ann", "bo", "cy"], "bo")
     tasks.cancel_when(
       () => {
         for _ in 0..speeches { flood_the_crew("say {"a".repeat(500)}\n".repeat(60)) }
@@ -309,7 +346,7 @@ test "however far behind a player is, their lines are acted on in order within t
           _ = tasks.sleep(forever)
         })
 
-        expect write_bytes("cy", "", 10ms).bytes().utf8_lossy() == news + deed.news
+        expect receive("cy", 10ms) == news + deed.news
       },
       () => read_slowly(bo, reader.bytes_per_second),
     )
@@ -318,7 +355,7 @@ test "however far behind a player is, their lines are acted on in order within t
 
 test "a vote doesn't wait behind replies that its player isn't reading" with scenarios {
   with_server(() => {
-    bo = board_with_bo()
+    bo = board_with_client(["ann", "bo", "cy"], "bo")
     flood_the_crew("sail")
     bo.add("{"rules\n".repeat(2000)}steer e\n")
     wait(1.5s)
@@ -328,8 +365,7 @@ test "a vote doesn't wait behind replies that its player isn't reading" with sce
 
 test "a player whose input ends gets the replies to it" with scenarios {
   with_server(() => {
-    bo = board_with_bo()
-    _ = read_all(bo)
+    bo = board_with_client(["ann", "bo", "cy"], "bo")
     bo.add("{"rules\n".repeat(100)}say Bye\n")
     Net.shutdown(bo)
     expect read_all(bo) == "{help.rules}\n".repeat(100) + "bo says: Bye\n"
@@ -349,16 +385,13 @@ test "someone who sends many lines at once, and reads at full speed, gets every 
 test "a player who's cut off leaves within 80 seconds of a vote, and can board again"
     with scenarios {
   with_server(() => {
-    board("tern", ["ann", "bo", "cy"])
-    di = connect_and_join("di")
-    take_turns([("ann", "sail"), ("bo", ""), ("cy", "")])
-    _ = read_all(di)
+    _di = set_sail_with_client(["ann", "bo", "cy", "di"], "di")  // Dropping this would close it.
     cut_off("di")
 
     began = Clock.monotonic()
-    take_turns([("ann", "steer n"), ("bo", "steer n"), ("cy", "steer n")])
+    all_steer(["ann", "bo", "cy"], "n")
     expect send("new", "join tern di").ends_with(canoe_full)
-    heard = write_bytes("ann", "", 2m).bytes().utf8_lossy()
+    heard = receive("ann", 2m)
     expect 60s <= Clock.monotonic() - began <= 80s
     for text in [heard, receive("bo"), receive("cy")] {
       expect text.starts_with("di leaves the canoe.\n")
@@ -370,21 +403,12 @@ test "a player who's cut off leaves within 80 seconds of a vote, and can board a
   })
 }
 
-// Puts Ann and Bo at sea, and returns Bo's connection.
-fn set_sail_with_bo() -> net.Conn {
-  board("tern", ["ann"])
-  bo = connect_and_join("bo")
-  _ = send("ann", "sail")
-  _ = read_all(bo)
-  bo
-}
-
 const ann_points = "ann thinks we're near S14.\n"
 
 test "further lines don't keep a lost player's seat, and their name gets none of their signs"
     with scenarios {
   with_server(() => {
-    bo = set_sail_with_bo()
+    bo = set_sail_with_client(["ann", "bo"], "bo")
     cut_off("bo")
     for _ in 0..6 {
       expect send("ann", "point S14") == ann_points
@@ -393,7 +417,7 @@ test "further lines don't keep a lost player's seat, and their name gets none of
     }
 
     expect send("ann", "point S14") == ann_points
-    expect write_bytes("ann", "", 19s).bytes().utf8_lossy() == "bo leaves the canoe.\n"
+    expect receive("ann", 19s) == "bo leaves the canoe.\n"
     expect send("ann", "ask stars") == empty_post
     expect send("new", "join tern bo").starts_with("bo comes aboard.")
     expect send("new", "log") == "Watch 1: sailed NW\n  ann pointed at S14\n"
@@ -403,7 +427,7 @@ test "further lines don't keep a lost player's seat, and their name gets none of
 
 test "a break of 30 seconds costs nothing" with scenarios {
   with_server(() => {
-    bo = set_sail_with_bo()
+    bo = set_sail_with_client(["ann", "bo"], "bo")
     cut_off("bo")
     _ = send("ann", "point S14")
     wait(30s)
@@ -420,7 +444,7 @@ test "a break of 30 seconds costs nothing" with scenarios {
 
 test "a player who only listens keeps their seat and their name" with scenarios {
   with_server(() => {
-    bo = set_sail_with_bo()
+    bo = set_sail_with_client(["ann", "bo"], "bo")
     _ = receive("new")
     for _ in 0..30 {
       expect send("ann", "point S14") == ann_points and read_all(bo) == ann_points
@@ -449,10 +473,7 @@ test "a seat is lost 60 to 80 seconds after the first missed line, and never to 
   later: Noise?,
 ) with scenarios {
   with_server(() => {
-    board("tern", ["ann", "cy"])
-    bo = connect_and_join("bo")
-    take_turns([("cy", "sail"), ("ann", "")])
-    _ = read_all(bo)
+    bo = set_sail_with_client(["ann", "cy", "bo"], "bo")
     bo.add(typed.text)
     for length in breaks {
       cut_off("bo")
@@ -549,7 +570,7 @@ test "the canoe sails when the last to vote hangs up" with scenarios {
   with_server(() => {
     set_sail(["ann", "bo"])
     _ = send("ann", "steer n")
-    close("bo")
+    depart("bo", :hang_up)
     expect receive("ann").contains("--- Watch 2: we sailed N.")
   })
 }
@@ -568,13 +589,6 @@ const first_swell = "the long swell runs true, on the port beam (from SW)"
 const second_swell = "the long swell runs true, on the port quarter (from SW)"
 const first_star = "the Paddle star rises on the starboard quarter"
 const second_star = "the Paddle star rises on the starboard beam"
-
-// The ways to leave a canoe.
-type Exit = leave | quit | hang_up
-
-fn depart(player: Str, way: Exit) {
-  if way == :hang_up { close(player) } else { _ = send(player, way.name) }
-}
 
 test "a leaver's post is empty, and asking for their sign costs nothing" with scenarios {
   way = each(Exit.all)
@@ -626,7 +640,7 @@ test "a leaver's post is filled at once if their leaving completes the vote" wit
   with_server(() => {
     set_sail(["ann", "bo"])
     _ = send("ann", "steer n")
-    _ = send("bo", "leave")
+    depart("bo", :leave)
     expect receive("ann").contains("--- Watch 2: we sailed N.")
     expect send("ann", "ask stars") == "Shared by a deckhand: {second_star}. 9 shares left.\n"
   })
@@ -648,12 +662,10 @@ test "a post that's left in the last watch, or ashore, is filled in the next voy
   is_ashore = each(false, true)
   with_server(() => {
     set_sail(["ann", "bo"])
-    for _ in 0..if is_ashore { 11 } else { 10 } {
-      for player in ["ann", "bo"] { _ = send(player, "steer n") }
-    }
-
-    _ = send("bo", "leave")
+    for _ in 0..10 { all_steer(["ann", "bo"], "n") }
+    if is_ashore { _ = send("bo", "steer n") } else { depart("bo", :leave) }
     expect send("ann", "steer n").contains("The voyage is over.")
+    if is_ashore { depart("bo", :leave) }
     expect send("ann", "sail").contains("  A deckhand reads the stars: ask stars\n")
     expect send("ann", "ask stars").starts_with("Shared by a deckhand: the Paddle star")
   })
@@ -695,17 +707,6 @@ test "a shared observation reaches the crew and the log" with scenarios {
     expect send("ann", "point k7") == "ann thinks we're near K7.\n"
     expect receive("bo") == "ann thinks we're near K7.\n"
   })
-}
-
-fn all_steer(players: [Str], heading: Str) {
-  for player in players { _ = send(player, "steer {heading}") }
-  for player in players { _ = receive(player) }
-}
-
-// Each sends a line in turn, and then has nothing left to read.
-fn take_turns(turns: [(Str, Str)]) {
-  for (player, line) in turns { _ = send(player, line) }
-  for (player, _) in turns { _ = receive(player) }
 }
 
 fn marks_in(text: Str) -> List<Text> {
@@ -786,7 +787,7 @@ test "whoever takes a leaver's name and post doesn't get their past signs" with 
   newcomer = each("bo", "other")
   with_server(() => {
     set_sail(["ann", "bo"])
-    _ = send("bo", "leave")
+    depart("bo", :leave)
     expect not send(newcomer, "join tern bo\nlog").contains("you alone")
     all_steer(["ann", newcomer], "n")
     expect send(newcomer, "log")
@@ -962,7 +963,7 @@ test "the review says how near each mark came, and the next voyage has none" wit
       and marks_in(send("ann", "review 2")) == second
     expect send("ann", "plot").starts_with("! We're ashore.")
 
-    take_turns([("ann", "sail"), ("bo", "look")])
+    set_out(["ann", "bo"])
     expect send("bo", "log") == "Watch 1: sailed NW\n  you alone: {first_swell}\n"
   })
 }
@@ -1075,7 +1076,7 @@ test "a refused trade says why, and doesn't use up the player's one trade" with 
   with_server(() => {
     board("tern", ["ann", "bo"])
     expect send("ann", "take birds") == refused(:not_at_sea)
-    take_turns([("ann", "sail"), ("bo", "look")])
+    set_out(["ann", "bo"])
     for line in ["take stars", "take swell"] { expect send("ann", line) == refused(:post_taken) }
     for line in ["take fish", "take"] { expect send("ann", line) == refused(:bad_sense) }
     expect receive("bo") == ""
