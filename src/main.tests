@@ -29,6 +29,9 @@ fn receive(player: Str, patience: Duration = 1s) -> Text {
   write_bytes(player, "", patience).bytes().utf8_lossy()
 }
 
+// The reply to a refused line. refusal.tests spells out the words of each.
+fn refused(reason: Refusal) -> Text { "! {reason.message}\n" }
+
 // Each sends a line in turn, and then has nothing left to read.
 fn take_turns(turns: [(Str, Str)]) {
   for (player, line) in turns { _ = send(player, line) }
@@ -109,23 +112,20 @@ test "the help and the rules show take" with scenarios {
 test "a mistake is explained, and the connection stays open" with scenarios {
   with_server(() => {
     _ = receive("ann")
-    expect send("ann", "dance") == "! That isn't a command. Try: help\n"
-    expect send("ann", "say hi") == "! Board a canoe first: join CANOE NAME\n"
+    expect send("ann", "dance") == refused(:unknown_command)
+    expect send("ann", "say hi") == refused(:not_aboard)
     expect send("ann", "x".repeat(5000)) == "! That line is too long.\n"
     expect send("ann", "  ") == ""
     board("tern", ["ann"])
-    expect send("ann", "join shark ann").starts_with("! You're already aboard.")
+    expect send("ann", "join shark ann") == refused(:already_aboard)
   })
 }
-
-const name_taken = "! Someone aboard has that name. If you were cut off, try again in a minute.\n"
-const canoe_full = "! That canoe is full. If you were cut off, try again in a minute.\n"
 
 test "leaving, quitting or hanging up frees a name" with scenarios {
   way = each(Exit.all)
   with_server(() => {
     board("tern", ["ann", "bo"])
-    expect send("other", "join tern bo").ends_with(name_taken)
+    expect send("other", "join tern bo").ends_with(refused(:name_taken))
     depart("bo", way)
     expect receive("ann") == "bo leaves the canoe.\n"
     expect send("other", "join tern bo").starts_with("bo comes aboard. Crew: ann, bo.\n")
@@ -136,7 +136,7 @@ test "of six who join at once, four get a seat" with scenarios {
   with_server(() => {
     replies = simulate(only: [], () => tasks.map_index(6, i => send("p{i}", "join tern p{i}")))
     expect replies.count(reply => reply.contains("comes aboard")) == 4
-    expect replies.count(reply => reply.ends_with(canoe_full)) == 2
+    expect replies.count(reply => reply.ends_with(refused(:canoe_full))) == 2
   })
 }
 
@@ -215,7 +215,7 @@ test "whatever others send, a player who reads within a minute plays on" (
 
     heard = receive("bo")
     expect receive("cy") == ""
-    expect send("bo", "look").contains(if is_at_sea { "You alone" } else { "! We're ashore." })
+    expect send("bo", "look").contains(if is_at_sea { "You alone" } else { refused(:not_at_sea) })
 
     // Bo has all of the news, or else a warning and all that came after it.
     match heard.cut_text("! You fell behind").1 {
@@ -390,7 +390,7 @@ test "a player who's cut off leaves within 80 seconds of a vote, and can board a
 
     began = Clock.monotonic()
     all_steer(["ann", "bo", "cy"], "n")
-    expect send("new", "join tern di").ends_with(canoe_full)
+    expect send("new", "join tern di").ends_with(refused(:canoe_full))
     heard = receive("ann", 2m)
     expect 60s <= Clock.monotonic() - began <= 80s
     for text in [heard, receive("bo"), receive("cy")] {
@@ -412,13 +412,13 @@ test "further lines don't keep a lost player's seat, and their name gets none of
     cut_off("bo")
     for _ in 0..6 {
       expect send("ann", "point S14") == ann_points
-      expect send("new", "join tern bo").ends_with(name_taken)
+      expect send("new", "join tern bo").ends_with(refused(:name_taken))
       wait(9.8s)
     }
 
     expect send("ann", "point S14") == ann_points
     expect receive("ann", 19s) == "bo leaves the canoe.\n"
-    expect send("ann", "ask stars") == empty_post
+    expect send("ann", "ask stars") == refused(:empty_post)
     expect send("new", "join tern bo").starts_with("bo comes aboard.")
     expect send("new", "log") == "Watch 1: sailed NW\n  ann pointed at S14\n"
     expect read_all(bo) == ""
@@ -448,7 +448,7 @@ test "a player who only listens keeps their seat and their name" with scenarios 
     _ = receive("new")
     for _ in 0..30 {
       expect send("ann", "point S14") == ann_points and read_all(bo) == ann_points
-      expect send("new", "join tern bo") == name_taken
+      expect send("new", "join tern bo") == refused(:name_taken)
       wait(10s)
     }
   })
@@ -538,8 +538,8 @@ test "each member is told only what they sense" with scenarios {
       expect signs.filter(sign => watch.contains(sign)) == [signs[seat]]
     }
 
-    expect send("ann", "say I feel a lee").starts_with("! The wind takes your words.")
-    expect send("ann", "sail") == "! We're already at sea.\n"
+    expect send("ann", "say I feel a lee") == refused(:no_talk_at_sea)
+    expect send("ann", "sail") == refused(:already_at_sea)
     expect not send("ann", "look\nlog\nchart\nchart birds").contains("! ")
     expect receive("bo") == ""
   })
@@ -561,7 +561,7 @@ test "a crew that sails and votes all at once moves on by one watch" with scenar
     players = ["ann", "bo", "cy"]
     board("tern", players)
     replies = simulate(only: [], () => tasks.map(players, name => send(name, "sail\nsteer n")))
-    expect replies.count(reply => reply.contains("! We're already at sea.")) == 2
+    expect replies.count(reply => reply.contains(refused(:already_at_sea))) == 2
     expect send("ann", "log").ends_with("Watch 2: sailed N\n  you alone: {second_swell}\n")
   })
 }
@@ -584,7 +584,6 @@ test "someone who boards at sea takes a free post in the next watch" with scenar
   })
 }
 
-const empty_post = "! That post is empty, so nobody reads it until the next watch.\n"
 const first_swell = "the long swell runs true, on the port beam (from SW)"
 const second_swell = "the long swell runs true, on the port quarter (from SW)"
 const first_star = "the Paddle star rises on the starboard quarter"
@@ -596,7 +595,7 @@ test "a leaver's post is empty, and asking for their sign costs nothing" with sc
     set_sail(["ann", "bo"])
     depart("bo", way)
     expect receive("ann") == "bo leaves the canoe.\n"
-    expect send("ann", "ask stars") == empty_post
+    expect send("ann", "ask stars") == refused(:empty_post)
 
     seen = send("ann", "look")
     expect seen.contains("10 shares left") and not seen.contains("ask stars")
@@ -612,7 +611,7 @@ test "a deckhand takes a leaver's post in the next watch" with scenarios {
     set_sail(["ann", "bo"])
     depart("bo", way)
     expect receive("ann") == "bo leaves the canoe.\n"
-    expect send("ann", "ask stars") == empty_post
+    expect send("ann", "ask stars") == refused(:empty_post)
     expect send("ann", "steer n").contains("--- Watch 2:")
     expect send("ann", "ask stars") == "Shared by a deckhand: {second_star}. 9 shares left.\n"
   })
@@ -623,9 +622,9 @@ test "boarding again doesn't fill a leaver's post until the next watch" with sce
     set_sail(["ann", "bo"])
     _ = send("bo", "leave\njoin tern bo")
     _ = receive("ann")
-    expect send("bo", "share") == "! You'll have a post in the next watch.\n"
-    expect send("bo", "ask stars") == empty_post
-    expect send("ann", "ask stars") == empty_post
+    expect send("bo", "share") == refused(:no_post)
+    expect send("bo", "ask stars") == refused(:empty_post)
+    expect send("ann", "ask stars") == refused(:empty_post)
     expect send("ann", "look").contains("10 shares left")
 
     _ = send("ann", "steer n")
@@ -682,14 +681,14 @@ test "asking just as a player leaves doesn't get their sign" with scenarios {
     })
 
     expect send("ann", "look").contains("10 shares left")
-    expect send("ann", "ask stars") == empty_post
+    expect send("ann", "ask stars") == refused(:empty_post)
   })
 }
 
 test "an empty canoe's voyage is forgotten" with scenarios {
   with_server(() => {
     set_sail(["ann"])
-    expect send("ann", "leave\njoin tern ann\nchart").contains("! There's no chart")
+    expect send("ann", "leave\njoin tern ann\nchart").contains(refused(:no_voyage))
   })
 }
 
@@ -697,7 +696,7 @@ test "a shared observation reaches the crew and the log" with scenarios {
   with_server(() => {
     set_sail(["ann", "bo"])
     noticed = send("bo", "look").lines()[1].trim_prefix("You alone notice: ").trim_suffix(".")
-    expect send("ann", "ask stars").starts_with("! A player reads that sign")
+    expect send("ann", "ask stars") == refused(:not_a_deckhand)
     expect not send("ann", "log\nmatch").contains("star rises")
 
     expect send("bo", "share") == "Shared by bo: {noticed}. 9 shares left.\n"
@@ -912,7 +911,7 @@ test "a leaver's marks can be plotted, and go to whoever takes the name" with sc
     all_steer(["ann", "bo"], "n")
     depart("bo", way)
     expect send("ann", "plot bo").contains("From bo's mark at S14 in watch 1: ")
-    expect send("ann", "plot cy") == "! {Refusal.unknown_name.message}\n"
+    expect send("ann", "plot cy") == refused(:unknown_name)
 
     for text in [send("other", "join tern bo"), send("other", "log")] {
       expect not text.contains("you alone") and marks_in(text) == ["bo pointed at S14"]
@@ -930,14 +929,14 @@ test "a leaver can be plotted only if they made a mark, if just in this watch" w
     set_sail(["ann", "bo", "cy"])
     take_turns([("bo", "point S14\nleave"), ("cy", "leave"), ("ann", "look")])
     expect send("ann", "plot bo").contains("From home: 8 squares in reach")
-    expect send("ann", "plot cy") == "! {Refusal.unknown_name.message}\n"
+    expect send("ann", "plot cy") == refused(:unknown_name)
   })
 }
 
 test "there's no plot ashore" with scenarios {
   with_server(() => {
     board("tern", ["ann", "bo"])
-    expect send("ann", "plot\nplot bo\nplot cy").count("! We're ashore.") == 3
+    expect send("ann", "plot\nplot bo\nplot cy").count(refused(:not_at_sea)) == 3
   })
 }
 
@@ -961,7 +960,7 @@ test "the review says how near each mark came, and the next voyage has none" wit
     expect review.contains("\nExact marks: ann 2 of 2, bo 0 of 2\nLOST. The water ran out at Z1,")
     expect marks_in(send("ann", "review 1")) == first
       and marks_in(send("ann", "review 2")) == second
-    expect send("ann", "plot").starts_with("! We're ashore.")
+    expect send("ann", "plot") == refused(:not_at_sea)
 
     set_out(["ann", "bo"])
     expect send("bo", "log") == "Watch 1: sailed NW\n  you alone: {first_swell}\n"
@@ -970,8 +969,6 @@ test "the review says how near each mark came, and the next voyage has none" wit
 
 const first_birds = "birds make for land on the starboard quarter (to E)"
 const first_cross = "the cross swell runs true, dead astern (from SE)"
-
-fn refused(reason: Refusal) -> Text { "! {reason.message}\n" }
 
 test "a lone player takes the birds at once, for free, and keeps them" with scenarios {
   with_server(() => {
@@ -1092,7 +1089,7 @@ test "a leaver's post can't be taken until the next watch" with scenarios {
   with_server(() => {
     set_sail(["ann", "bo"])
     take_turns([("bo", "leave"), ("ann", "look")])
-    expect send("ann", "take stars") == empty_post
+    expect send("ann", "take stars") == refused(:empty_post)
     expect send("ann", "steer n\ntake stars").ends_with("You alone notice: {second_star}.\n")
   })
 }
@@ -1164,7 +1161,8 @@ test "someone who trades and then leaves takes both signs with them" with scenar
     _ = send("ann", "take birds")
     depart("ann", way)
     _ = receive("bo")
-    expect send("bo", "ask swell\ntake swell\nask birds\ntake birds") == empty_post.repeat(4)
+    expect send("bo", "ask swell\ntake swell\nask birds\ntake birds")
+      == refused(:empty_post).repeat(4)
     expect send("bo", "steer n\nask swell").ends_with(": {second_swell}. 9 shares left.\n")
   })
 }
@@ -1209,7 +1207,7 @@ test "only one of those who race for the last share gets it" with scenarios {
 
     _ = receive("ann")
     replies = simulate(only: [], () => tasks.map(["ann", "bo"], name => send(name, "share")))
-    expect replies.count(reply => reply.contains("! The crew has no shares left.")) == 1
+    expect replies.count(reply => reply.contains(refused(:no_shares_left))) == 1
     log = send("ann", "log")
     expect log.count("\n  ") - log.count("\n  you alone: ") == 10
   })
@@ -1221,7 +1219,7 @@ test "a voyage ends with one review for all, and the next has new posts" with sc
     _ = send("bo", "share")
     var ending = ""
     for _ in 0..11 {
-      expect send("ann", "review\nsteer n").contains("! The review comes when the voyage ends.")
+      expect send("ann", "review\nsteer n").contains(refused(:still_at_sea))
       ending = send("bo", "steer n")
     }
 
@@ -1230,7 +1228,7 @@ test "a voyage ends with one review for all, and the next has new posts" with sc
     expect ending.count("star rises") == 1 and not ending.contains("long swell")
     expect ending.ends_with(send("ann", "review"))
     expect send("ann", "review 1").contains("ruled out by bo")
-    expect send("ann", "steer n\nshare\nlook").count("! We're ashore.") == 3
+    expect send("ann", "steer n\nshare\nlook").count(refused(:not_at_sea)) == 3
     expect send("ann", "say Again!\nsail")
       .contains("  bo reads the long swell.\n  ann reads the stars.")
   })
@@ -1241,14 +1239,14 @@ test "neither silence nor a tie can hold a crew for more than 90 seconds" with s
   with_server(() => {
     set_sail(["ann", "bo"])
     wait(10m)
-    expect send("ann", "hurry").starts_with("! Vote first")
+    expect send("ann", "hurry") == refused(:vote_first)
     _ = send("ann", "steer s")
     wait(88s)
     _ = send("bo", other_line)
-    expect send("ann", "hurry").contains("! Give the crew 90 seconds")
+    expect send("ann", "hurry").contains(refused(:too_soon))
     wait(2s)
     expect send("ann", "hurry").contains("--- Watch 2: we sailed S.")
-    expect send("ann", "steer s\nhurry").contains("! Give the crew 90 seconds")
+    expect send("ann", "steer s\nhurry").contains(refused(:too_soon))
   })
 }
 
