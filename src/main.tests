@@ -1,71 +1,42 @@
-// These tests run the real main on a simulated network and clock.
-import net
-import server/scenarios { checkpoint, close, host, send_sigterm, wait, write_bytes }
+// Runs the real main on a simulated network and clock. The scenes here are about the process
+// itself, and those in scenes/ have a file for each subject.
+import server/scenarios { checkpoint, send_sigterm, wait, write_bytes }
 import ./command { Name }
 import ./crew { Crew, Message, PlayerId }
 import ./fixtures { at, mark_at }
-import ./grid
 import ./help
-import ./outages { CountingNet, HeldBytes, Outages, cut_off, restore_network }
 import ./refusal { Refusal }
+import ./scenes/clients {
+  Noise, board_with_client, connect_and_join, flood_the_crew, read_all, read_slowly,
+  set_sail_with_client, too_long_line,
+}
+import ./scenes/outages { CountingNet, HeldBytes, Outages, cut_off, restore_network }
+import ./scenes/players {
+  Exit, all_steer, board, depart, marks_in, receive, refused, send, set_out, set_sail, showing,
+  take_turns,
+}
+import ./scenes/seed_7 {
+  first_birds, first_cross, first_star, first_swell, second_star, second_swell,
+}
 
 with Outages = HeldBytes {}
 
-fn main_with_outages() -> u8 {
+pub fn with_server(scenario: fn()) { with_seed("7", scenario) }
+
+pub fn with_seed(seed: Str, scenario: fn()) {
+  scenarios.run(main, settings: settings_for(seed), scenario)
+}
+
+// The same server as `with_server`, for a scene that cuts a player off.
+pub fn with_outages(scenario: fn()) {
+  scenarios.run(main_on_counting_net, settings: settings_for("7"), scenario)
+}
+
+fn main_on_counting_net() -> u8 {
   with Net = CountingNet {} { main() }
 }
 
-fn with_server(scenario: fn()) { with_seed("7", scenario) }
-
-fn with_seed(seed: Str, scenario: fn()) {
-  scenarios.run(main_with_outages, settings: ["--listen", "0.0.0.0:8090", "--seed", seed], scenario)
-}
-
-// Sends a line on the player's connection, and returns what arrives within a second.
-fn send(player: Str, line: Str) -> Text { write_bytes(player, "{line}\n", 1s).bytes().utf8_lossy() }
-
-// Returns the first that the player hears in this time, and whatever follows without a pause.
-fn receive(player: Str, patience: Duration = 1s) -> Text {
-  write_bytes(player, "", patience).bytes().utf8_lossy()
-}
-
-// The reply to a refused line. refusal.tests spells out the words of each.
-fn refused(reason: Refusal) -> Text { "! {reason.message}\n" }
-
-// Each sends a line in turn, and then has nothing left to read.
-fn take_turns(turns: [(Str, Str)]) {
-  for (player, line) in turns { _ = send(player, line) }
-  for (player, _) in turns { _ = receive(player) }
-}
-
-fn all_steer(players: [Str], heading: Str) {
-  line = "steer {heading}"
-  take_turns(players.map(player => (player, line[..])))
-}
-
-// Puts the players in one canoe, with nothing left to read.
-fn board(canoe: Str, players: [Str]) {
-  for player in players { _ = send(player, "join {canoe} {player}") }
-  for player in players { _ = receive(player) }
-}
-
-// Begins a voyage for these players of the canoe tern, who then have nothing left to read.
-fn set_out(players: [Str]) {
-  _ = send(players[0], "sail")
-  for player in players { _ = receive(player) }
-}
-
-fn set_sail(players: [Str]) {
-  board("tern", players)
-  set_out(players)
-}
-
-// The ways to leave a canoe.
-type Exit = leave | quit | hang_up
-
-fn depart(player: Str, way: Exit) {
-  if way == :hang_up { close(player) } else { _ = send(player, way.name) }
-}
+fn settings_for(seed: Str) -> List<Text> { ["--listen", "0.0.0.0:8090", "--seed", seed] }
 
 test "talk stays within a canoe" with scenarios {
   with_server(() => {
@@ -176,16 +147,9 @@ test "a flood of talk doesn't cost a crewmate their seat" with scenarios {
   })
 }
 
-// The free ways to make a canoe's other players hear something.
-table Noise | text: Str {
-  say       | "say Is anybody there, or am I talking to the birds?"
-  point     | "point k7"
-  vote      | "steer n"
-  reboard   | "leave\njoin tern NAME"
-}
+type Repeats = Int where 1 <= it <= 200
 
 data Flood { noise: Noise, repeats: Repeats, pause: Seconds }
-type Repeats = Int where 1 <= it <= 200
 type Seconds = Int where 0 <= it <= 15
 
 test "whatever others send, a player who reads within a minute plays on" (
@@ -228,51 +192,6 @@ test "whatever others send, a player who reads within a minute plays on" (
   })
 }
 
-// A connection from a machine of the player's own, which reads only when it's asked to.
-fn connect_and_join(name: Str) -> net.Conn {
-  client = host(name).run_function(() => net.connect("server", 8090))
-  client.add("join tern {name}\n")
-  _ = read_all(client)
-  client
-}
-
-// Reads until nothing has arrived for 100 ms.
-fn read_all(client: net.Conn) -> Text {
-  var bytes = List<u8>()
-  while tasks.limit_waits(100ms, () => Net.read(client, edit bytes, 64 << 10)) is :ok(_) {}
-  bytes.utf8_lossy()
-}
-
-// This goes on until it's canceled.
-fn read_slowly(client: net.Conn, bytes_per_second: Int) {
-  while tasks.sleep(100ms) is :woke {
-    var bytes = List<u8>()
-    _ = Net.read_some(client, edit bytes, bytes_per_second / 10)
-  }
-}
-
-// Puts the players in the canoe tern in this order, and returns the connection of the one who has a
-// machine of their own. Nobody has anything left to read.
-fn board_with_client(players: [Str], own: Str) -> net.Conn {
-  seat = players.find(own) else panic("they're one of the players")
-  board("tern", players[..seat])
-  client = connect_and_join(own)
-  board("tern", players[seat + 1..])
-  for player in players[..seat] { _ = receive(player) }
-  _ = read_all(client)
-  client
-}
-
-fn set_sail_with_client(players: [Str], own: Str) -> net.Conn {
-  client = board_with_client(players, own)
-  set_out(players.filter(player => player != own))
-  _ = read_all(client)
-  client
-}
-
-// Ann sends these lines, and she and Cy read all that comes of them.
-fn flood_the_crew(lines: Str) { _ = tasks.all(() => send("ann", lines), () => receive("cy")) }
-
 test "a crewmate's flood doesn't hold up a slow reader's vote" with scenarios {
   with_server(() => {
     bo = board_with_client(["ann", "bo", "cy"], "bo")
@@ -293,8 +212,6 @@ test "a crewmate's flood doesn't hold up a slow reader's vote" with scenarios {
     )
   })
 }
-
-const too_long_line: Text = "x".repeat(600)
 
 // What a player may have typed just before the line that matters.
 table Chore | text: Str {
@@ -384,7 +301,7 @@ test "someone who sends many lines at once, and reads at full speed, gets every 
 
 test "a player who's cut off leaves within 80 seconds of a vote, and can board again"
     with scenarios {
-  with_server(() => {
+  with_outages(() => {
     _di = set_sail_with_client(["ann", "bo", "cy", "di"], "di")  // Dropping this would close it.
     cut_off("di")
 
@@ -407,7 +324,7 @@ const ann_points = "ann thinks we're near S14.\n"
 
 test "further lines don't keep a lost player's seat, and their name gets none of their signs"
     with scenarios {
-  with_server(() => {
+  with_outages(() => {
     bo = set_sail_with_client(["ann", "bo"], "bo")
     cut_off("bo")
     for _ in 0..6 {
@@ -426,7 +343,7 @@ test "further lines don't keep a lost player's seat, and their name gets none of
 }
 
 test "a break of 30 seconds costs nothing" with scenarios {
-  with_server(() => {
+  with_outages(() => {
     bo = set_sail_with_client(["ann", "bo"], "bo")
     cut_off("bo")
     _ = send("ann", "point S14")
@@ -472,7 +389,7 @@ test "a seat is lost 60 to 80 seconds after the first missed line, and never to 
   first_lines: Missed,
   later: Noise?,
 ) with scenarios {
-  with_server(() => {
+  with_outages(() => {
     bo = set_sail_with_client(["ann", "cy", "bo"], "bo")
     bo.add(typed.text)
     for length in breaks {
@@ -583,11 +500,6 @@ test "someone who boards at sea takes a free post in the next watch" with scenar
     expect receive("ann").contains("You alone notice: the long swell")
   })
 }
-
-const first_swell = "the long swell runs true, on the port beam (from SW)"
-const second_swell = "the long swell runs true, on the port quarter (from SW)"
-const first_star = "the Paddle star rises on the starboard quarter"
-const second_star = "the Paddle star rises on the starboard beam"
 
 test "a leaver's post is empty, and asking for their sign costs nothing" with scenarios {
   way = each(Exit.all)
@@ -708,10 +620,6 @@ test "a shared observation reaches the crew and the log" with scenarios {
   })
 }
 
-fn marks_in(text: Str) -> List<Text> {
-  text.lines().filter(line => line.contains(" pointed at ")).map(line => copy line.trim())
-}
-
 test "pointing again moves a mark, which keeps its place in the list" with scenarios {
   with_server(() => {
     set_sail(["ann", "bo"])
@@ -804,13 +712,6 @@ test "after the voyage, my unshared signs are still mine alone" with scenarios {
     expect not send("ann", "log\nreview").contains("star rises")
     expect not send("bo", "leave\njoin tern bo\nlog").contains("you alone")
   })
-}
-
-// The squares that have this symbol on a printed chart, in reading order.
-fn showing(symbol: Str, chart: Str) -> Text {
-  lines = chart.lines()
-  squares = grid.squares.filter(square => mark_at(lines, square) == symbol)
-  squares.map(square => square.label()).join(" ")
 }
 
 test "a first plot starts from home, and uses the signs that match would" with scenarios {
@@ -966,9 +867,6 @@ test "the review says how near each mark came, and the next voyage has none" wit
     expect send("bo", "log") == "Watch 1: sailed NW\n  you alone: {first_swell}\n"
   })
 }
-
-const first_birds = "birds make for land on the starboard quarter (to E)"
-const first_cross = "the cross swell runs true, dead astern (from SE)"
 
 test "a lone player takes the birds at once, for free, and keeps them" with scenarios {
   with_server(() => {

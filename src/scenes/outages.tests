@@ -1,5 +1,5 @@
 // Cuts off a machine in a scene. The simulated network acknowledges bytes that it's holding back,
-// as a real one wouldn't, so the server has to run with `Net = CountingNet {}`.
+// as a real one wouldn't, so such a scene has to run by `main.with_outages`, which counts them.
 import fake_net { Network }
 import net
 import server/scenarios { heal_network, host, partition }
