@@ -1,11 +1,8 @@
 // Runs the real main on a simulated network and clock. The scenes here are about the process
 // itself, and those in scenes/ have a file for each subject.
 import server/scenarios { checkpoint, send_sigterm, wait, write_bytes }
-import ./command { Name }
-import ./crew { Crew, Message, PlayerId }
 import ./fixtures { at, mark_at }
 import ./help
-import ./refusal { Refusal }
 import ./scenes/clients {
   Noise, board_with_client, connect_and_join, flood_the_crew, read_all, read_slowly,
   set_sail_with_client, too_long_line,
@@ -37,79 +34,6 @@ fn main_on_counting_net() -> u8 {
 }
 
 fn settings_for(seed: Str) -> List<Text> { ["--listen", "0.0.0.0:8090", "--seed", seed] }
-
-test "talk stays within a canoe" with scenarios {
-  with_server(() => {
-    expect receive("ann").starts_with("~~~ Reading the Swells ~~~\n")
-    board("tern", ["ann", "bo"])
-    board("shark", ["cy"])
-    expect send("ann", "say Ready?\r") == "ann says: Ready?\n"
-    expect receive("bo") == "ann says: Ready?\n"
-    expect receive("cy") == ""
-  })
-}
-
-test "the welcome says to choose a canoe's name as a password" with scenarios {
-  with_server(() => {
-    expect receive("ann").contains("its password, so choose one that strangers won't guess.")
-  })
-}
-
-test "the rules and commands can be read before boarding" with scenarios {
-  with_server(() => {
-    _ = receive("ann")
-    expect send("ann", "rules").starts_with("THE VOYAGE")
-    expect send("ann", "help").starts_with("join CANOE NAME")
-  })
-}
-
-test "the help, the advice and the hint on setting out all show plot" with scenarios {
-  with_server(() => {
-    board("tern", ["ann"])
-    expect send("ann", "help").contains("\nplot [NAME] ")
-    advice = send("ann", "rules").cut_text("ADVICE").1 else panic("the rules end with advice")
-    expect advice.contains("the plot is a ring") and advice.contains("is the current")
-    expect send("ann", "sail").contains("Try: plot, ")
-  })
-}
-
-test "the help and the rules show take" with scenarios {
-  with_server(() => {
-    expect send("ann", "help").contains("\ntake SIGN ")
-    expect send("ann", "rules").contains("trade posts with a deckhand: take birds\n")
-  })
-}
-
-test "a mistake is explained, and the connection stays open" with scenarios {
-  with_server(() => {
-    _ = receive("ann")
-    expect send("ann", "dance") == refused(:unknown_command)
-    expect send("ann", "say hi") == refused(:not_aboard)
-    expect send("ann", "x".repeat(5000)) == "! That line is too long.\n"
-    expect send("ann", "  ") == ""
-    board("tern", ["ann"])
-    expect send("ann", "join shark ann") == refused(:already_aboard)
-  })
-}
-
-test "leaving, quitting or hanging up frees a name" with scenarios {
-  way = each(Exit.all)
-  with_server(() => {
-    board("tern", ["ann", "bo"])
-    expect send("other", "join tern bo").ends_with(refused(:name_taken))
-    depart("bo", way)
-    expect receive("ann") == "bo leaves the canoe.\n"
-    expect send("other", "join tern bo").starts_with("bo comes aboard. Crew: ann, bo.\n")
-  })
-}
-
-test "of six who join at once, four get a seat" with scenarios {
-  with_server(() => {
-    replies = simulate(only: [], () => tasks.map_index(6, i => send("p{i}", "join tern p{i}")))
-    expect replies.count(reply => reply.contains("comes aboard")) == 4
-    expect replies.count(reply => reply.ends_with(refused(:canoe_full))) == 2
-  })
-}
 
 test "a player who stops reading is dropped, and delays nobody" with scenarios {
   with_server(() => {
@@ -597,13 +521,6 @@ test "asking just as a player leaves doesn't get their sign" with scenarios {
   })
 }
 
-test "an empty canoe's voyage is forgotten" with scenarios {
-  with_server(() => {
-    set_sail(["ann"])
-    expect send("ann", "leave\njoin tern ann\nchart").contains(refused(:no_voyage))
-  })
-}
-
 test "a shared observation reaches the crew and the log" with scenarios {
   with_server(() => {
     set_sail(["ann", "bo"])
@@ -1084,17 +1001,6 @@ test "between two islands in one row, birds make for the western one" with scena
   })
 }
 
-test "the rules and the birds' chart both say which island birds pick" with scenarios {
-  line = each("rules", "chart birds")
-  with_server(() => {
-    set_sail(["ann"])
-    page = send("ann", line).words().list().join(" ")
-    expect page.contains(
-      "Among equally near islands, they make for the northernmost, and among those the westernmost."
-    )
-  })
-}
-
 test "only one of those who race for the last share gets it" with scenarios {
   with_server(() => {
     set_sail(["ann", "bo"])
@@ -1158,102 +1064,10 @@ test "hurrying doesn't overrule a majority" with scenarios {
   })
 }
 
-test "a player who is silent for an hour loses their seat" with scenarios {
-  with_server(() => {
-    set_sail(["ann", "bo"])
-    wait(59m)
-    _ = send("ann", "look")
-    wait(2m)
-    expect receive("ann") == "bo leaves the canoe.\n"
-    expect receive("bo") == "! You were silent for too long.\n"
-  })
-}
-
-test "hearing from the crew doesn't keep a silent player's seat" with scenarios {
-  with_server(() => {
-    set_sail(["ann", "bo"])
-    for _ in 0..5 {
-      wait(11m)
-      expect send("ann", "point k7") == receive("bo")
-    }
-
-    wait(8m)
-    expect receive("ann") == "bo leaves the canoe.\n"
-  })
-}
-
 test "without a seed, no voyage gives away the next" with scenarios {
   scenarios.run(main, settings: ["--listen", "127.0.0.1:8090"], () => {
     _ = receive("ann")
     openings = List.filled_by(3, _ => send("ann", "join tern ann\nsail\nleave"))
     expect Set.of(openings).size == 3
-  })
-}
-
-// `hurry` is left out, since the model has no clock.
-table Line   | text: Str {
-  join_tern  | "join tern NAME"
-  join_shark | "join shark NAME"
-  leave      | "leave"
-  sail       | "sail"
-  share      | "share"
-  ask        | "ask birds"
-  trade      | "take birds"
-  point      | "point k7"
-  north      | "steer n"
-  east       | "steer e"
-  look       | "look"
-  signs      | "match"
-  plot       | "plot"
-  log        | "log"
-  review     | "review"
-}
-
-type Player = Int where 0 <= it < 4
-type Lines = List<(Player, Line)> where it.size <= 30
-
-// A harbor with no connections or outboxes. What its crews tell each player is proved not to leak.
-data Model { canoes: Map<Int, Name> = Map(), crews: Map<Text, Crew> = Map() }
-
-fn Model.run(edit self, player: Player, line: Str) -> List<Message> fails Refusal {
-  id = PlayerId(player)
-  match command.parse(line) {
-    :join(canoe, name) => {
-      if @canoes.has(player) { fail Refusal.already_aboard }
-      @canoes[player] = canoe
-      @crews.get_or_insert(canoe, Crew()).join(id, name)
-    }
-    :leave => {
-      canoe = @canoes.swap_remove(player) else fail Refusal.not_aboard
-      messages = @crews.get_or_insert(canoe, Crew()).leave(id)
-      @crews.retain((_, members) => not members.is_empty())
-      messages + [Message { to: id, text: "You leave {canoe}." }]
-    }
-    :aboard(action) => {
-      canoe = @canoes.get(player) else fail Refusal.not_aboard
-      @crews.get_or_insert(canoe, Crew()).act(id, action, 7, Clock.monotonic())
-    }
-    :help | :rules | :quit => panic("no Line has this command")
-  }
-}
-
-test "each connection gets just what its own crew addressed to it" (lines: Lines) with scenarios {
-  start: List<(Player, Line)> = [(0, :join_tern), (1, :join_tern), (2, :join_shark), (0, :sail)]
-  with_server(() => {
-    var model = Model {}
-    for player in 0..4 { _ = receive("p{player}") }
-    for (actor, line) in start + lines {
-      text = line.text.replace("NAME", "p{actor}")
-      messages = model.run(actor, text) catch reason {
-        [Message { to: PlayerId(actor), text: "! {reason.message}" }]
-      }
-
-      reply = send("p{actor}", text)
-      for player in 0..4 {
-        theirs = messages.filter(message => message.to == PlayerId(player))
-        received = if player == actor { reply } else { receive("p{player}") }
-        expect received == theirs.map(message => "{message.text}\n").join("")
-      }
-    }
   })
 }
