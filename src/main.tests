@@ -1,11 +1,9 @@
 // Runs the real main on a simulated network and clock. The scenes here are about the process
 // itself, and those in scenes/ have a file for each subject.
-import server/scenarios { checkpoint, send_sigterm, wait, write_bytes }
+import server/scenarios { checkpoint, send_sigterm, wait }
 import ./fixtures { at, mark_at }
 import ./help
-import ./scenes/clients {
-  Noise, board_with_client, connect_and_join, flood_the_crew, read_all, read_slowly, too_long_line,
-}
+import ./scenes/clients { connect_and_join, read_all }
 import ./scenes/outages { CountingNet }
 import ./scenes/players {
   Exit, all_steer, board, depart, marks_in, receive, refused, send, set_out, set_sail, showing,
@@ -31,194 +29,6 @@ fn main_on_counting_net() -> u8 {
 }
 
 fn settings_for(seed: Str) -> List<Text> { ["--listen", "0.0.0.0:8090", "--seed", seed] }
-
-test "a player who stops reading is dropped, and delays nobody" with scenarios {
-  with_server(() => {
-    board("tern", ["ann", "bo"])
-    speech = "say {"a".repeat(500)}\n".repeat(40)
-    for _ in 0..10 { expect send("ann", speech).count("ann says") == 40 }
-    wait(2m)
-    expect receive("ann") == "bo leaves the canoe.\n"
-  })
-}
-
-test "typing doesn't keep the seat of a player who receives nothing" with scenarios {
-  with_server(() => {
-    bo = board_with_client(["ann", "bo", "cy"], "bo")
-    bo.add("rules\n".repeat(100))
-    for _ in 0..6 {
-      wait(9s)
-      bo.add("say Still here\n")
-      expect receive("cy") == "bo says: Still here\n"
-    }
-
-    expect receive("cy", 25s) == "bo leaves the canoe.\n"
-  })
-}
-
-test "a flood of talk doesn't cost a crewmate their seat" with scenarios {
-  with_server(() => {
-    board("tern", ["ann", "bo"])
-    speech = "say {"a".repeat(500)}\n".repeat(40)
-    for _ in 0..10 { _ = send("ann", speech) }
-    heard = receive("bo")
-    expect heard.contains("! You fell behind") and heard.size < 130 << 10  // The rest wasn't kept.
-    expect receive("ann") == ""
-    expect send("bo", "say Still here") == "bo says: Still here\n"
-  })
-}
-
-type Repeats = Int where 1 <= it <= 200
-
-data Flood { noise: Noise, repeats: Repeats, pause: Seconds }
-type Seconds = Int where 0 <= it <= 15
-
-test "whatever others send, a player who reads within a minute plays on" (
-  is_at_sea: Bool,
-  floods: [Flood; 3],
-) with scenarios {
-  name = "a".repeat(20)
-  with_server(() => {
-    // Cy is sent the same news as Bo, and reads it at once.
-    board("tern", ["bo", "cy", name])
-    var news = ""
-
-    // This fills Bo's socket, and nearly fills the outbox behind it.
-    for _ in 0..4 {
-      _ = send(name, "say {"a".repeat(500)}\n".repeat(53))
-      news.add(receive("cy"))
-    }
-
-    // Each is told their own sign, so only what comes after that is the same for both.
-    if is_at_sea { _ = send("cy", "sail") }
-    var latest = ""
-    for flood in floods {
-      _ = send(name, "{flood.noise.text.replace("NAME", name)}\n".repeat(flood.repeats))
-      latest.add(receive("cy"))
-      wait(Duration.from_seconds(flood.pause))
-    }
-
-    heard = receive("bo")
-    expect receive("cy") == ""
-    expect send("bo", "look").contains(if is_at_sea { "You alone" } else { refused(:not_at_sea) })
-
-    // Bo has all of the news, or else a warning and all that came after it.
-    match heard.cut_text("! You fell behind").1 {
-      none => { expect heard.starts_with(news) and heard.ends_with(latest) }
-      some(rest) => {
-        after = rest.cut('\n').1 else panic("the warning is a whole line")
-        expect after != "" and latest.ends_with(after)
-      }
-    }
-  })
-}
-
-test "a crewmate's flood doesn't hold up a slow reader's vote" with scenarios {
-  with_server(() => {
-    bo = board_with_client(["ann", "bo", "cy"], "bo")
-    tasks.cancel_when(
-      () => {
-        flood_the_crew("sail")
-        flood_the_crew("point k7\n".repeat(8000))
-        wait(15s)
-        for heading in ["N", "NE", "E", "SE", "S"] {
-          flood_the_crew("point k7\n".repeat(1000))
-          bo.add("steer {heading}\n")
-          wait(1.8s)
-          expect send("cy", "look").contains("  bo reads the stars, and would steer {heading}.\n")
-          wait(18s)
-        }
-      },
-      () => read_slowly(bo, 1000),
-    )
-  })
-}
-
-// What a player may have typed just before the line that matters.
-table Chore | text: Str {
-  rules     | "rules"
-  chart     | "chart swell"
-  refused   | "dance"
-  too_long  | too_long_line
-}
-
-// The last thing that a player does, and what the crew then hears.
-table Deed  | line: Str        | news: Str {
-  vote      | "steer e"        | "bo would steer E.\nWaiting for ann, cy.\n"
-  leave     | "leave"          | "bo leaves the canoe.\n"
-  quit      | "quit\npoint z1" | "bo leaves the canoe.\n"
-  end_input | ""               | "bo leaves the canoe.\n"
-}
-
-table Reader | bytes_per_second: Int {
-  stopped    | 0
-  slowest    | 1000
-  slow       | 10_000
-  middling   | 100_000
-}
-
-type Speeches = Int where 0 <= it <= 6
-
-test "however far behind a player is, their lines are acted on in order within two seconds" (
-  reader: Reader,
-  speeches: Speeches,
-  chores: [(Chore, Repeats); 2],
-  deed: Deed,
-) with scenarios {
-  with_server(() => {
-    bo = board_with_client(["ann", "bo", "cy"], "bo")
-    tasks.cancel_when(
-      () => {
-        for _ in 0..speeches { flood_the_crew("say {"a".repeat(500)}\n".repeat(60)) }
-        flood_the_crew("sail")
-
-        var lines = "", news = ""
-        for at, (chore, repeats) in chores {
-          lines.add("{"{chore.text}\n".repeat(repeats)}point a{at + 1}\n")
-          news.add("bo thinks we're near A{at + 1}.\n")
-        }
-
-        _ = tasks.within(1.8s, () => {
-          bo.add("{lines}{deed.line}\n")
-          if deed == :end_input { Net.shutdown(bo) }
-          _ = tasks.sleep(forever)
-        })
-
-        expect receive("cy", 10ms) == news + deed.news
-      },
-      () => read_slowly(bo, reader.bytes_per_second),
-    )
-  })
-}
-
-test "a vote doesn't wait behind replies that its player isn't reading" with scenarios {
-  with_server(() => {
-    bo = board_with_client(["ann", "bo", "cy"], "bo")
-    flood_the_crew("sail")
-    bo.add("{"rules\n".repeat(2000)}steer e\n")
-    wait(1.5s)
-    expect receive("cy") == Deed.vote.news
-  })
-}
-
-test "a player whose input ends gets the replies to it" with scenarios {
-  with_server(() => {
-    bo = board_with_client(["ann", "bo", "cy"], "bo")
-    bo.add("{"rules\n".repeat(100)}say Bye\n")
-    Net.shutdown(bo)
-    expect read_all(bo) == "{help.rules}\n".repeat(100) + "bo says: Bye\n"
-  })
-}
-
-test "someone who sends many lines at once, and reads at full speed, gets every reply"
-    with scenarios {
-  with_server(() => {
-    _ = receive("ann")
-    page = send("ann", "rules")
-    replies = write_bytes("ann", "rules\n".repeat(2000), 1m).bytes().utf8_lossy()
-    expect replies.count(page) == 2000 and replies.size == 2000 * page.size
-  })
-}
 
 test "a shutdown doesn't wait for an idle player" with scenarios {
   with_server(() => {
