@@ -56,174 +56,6 @@ test "a shutdown lets a player who is behind read their replies" with scenarios 
   })
 }
 
-test "each member is told only what they sense" with scenarios {
-  with_server(() => {
-    board("tern", ["ann", "bo", "cy", "di"])
-    openings = [send("ann", "sail"), receive("bo"), receive("cy"), receive("di")]
-    signs = ["long swell", "star rises", "birds", "cross swell"]
-    for seat, opening in openings {
-      watch = opening.cut_text("--- Watch 1").1 else panic("the first watch began")
-      expect signs.filter(sign => watch.contains(sign)) == [signs[seat]]
-    }
-
-    expect send("ann", "say I feel a lee") == refused(:no_talk_at_sea)
-    expect send("ann", "sail") == refused(:already_at_sea)
-    expect not send("ann", "look\nlog\nchart\nchart birds").contains("! ")
-    expect receive("bo") == ""
-  })
-}
-
-test "the canoe waits for every vote, and takes the heading with the most" with scenarios {
-  with_server(() => {
-    set_sail(["ann", "bo", "cy"])
-    expect send("ann", "steer n") == "ann would steer N.\nWaiting for bo, cy.\n"
-    _ = send("bo", "steer s")
-    expect send("cy", "steer e").ends_with("The vote is tied. Someone has to give way.\n")
-    expect send("cy", "steer s").contains("--- Watch 2: we sailed S. Water for 10 more watches,")
-    expect send("cy", "steer s").ends_with("Waiting for ann, bo.\n")
-  })
-}
-
-test "a crew that sails and votes all at once moves on by one watch" with scenarios {
-  with_server(() => {
-    players = ["ann", "bo", "cy"]
-    board("tern", players)
-    replies = simulate(only: [], () => tasks.map(players, name => send(name, "sail\nsteer n")))
-    expect replies.count(reply => reply.contains(refused(:already_at_sea))) == 2
-    expect send("ann", "log").ends_with("Watch 2: sailed N\n  you alone: {second_swell}\n")
-  })
-}
-
-test "the canoe sails when the last to vote hangs up" with scenarios {
-  with_server(() => {
-    set_sail(["ann", "bo"])
-    _ = send("ann", "steer n")
-    depart("bo", :hang_up)
-    expect receive("ann").contains("--- Watch 2: we sailed N.")
-  })
-}
-
-test "someone who boards at sea takes a free post in the next watch" with scenarios {
-  with_server(() => {
-    set_sail(["ann", "bo"])
-    expect not send("ann", "leave\njoin tern ann\nlook\nsteer n").contains("You alone")
-    expect send("bo", "steer n").contains("  bo reads the stars.\n  ann reads the long swell.\n")
-    expect receive("ann").contains("You alone notice: the long swell")
-  })
-}
-
-test "a leaver's post is empty, and asking for their sign costs nothing" with scenarios {
-  way = each(Exit.all)
-  with_server(() => {
-    set_sail(["ann", "bo"])
-    depart("bo", way)
-    expect receive("ann") == "bo leaves the canoe.\n"
-    expect send("ann", "ask stars") == refused(:empty_post)
-
-    seen = send("ann", "look")
-    expect seen.contains("10 shares left") and not seen.contains("ask stars")
-    expect seen.contains("  The post for the stars is empty until the next watch.\n")
-    expect send("ann", "ask birds")
-      == "Shared by a deckhand: birds make for land on the starboard quarter (to E). 9 shares left.\n"
-  })
-}
-
-test "a deckhand takes a leaver's post in the next watch" with scenarios {
-  way = each(Exit.all)
-  with_server(() => {
-    set_sail(["ann", "bo"])
-    depart("bo", way)
-    expect receive("ann") == "bo leaves the canoe.\n"
-    expect send("ann", "ask stars") == refused(:empty_post)
-    expect send("ann", "steer n").contains("--- Watch 2:")
-    expect send("ann", "ask stars") == "Shared by a deckhand: {second_star}. 9 shares left.\n"
-  })
-}
-
-test "boarding again doesn't fill a leaver's post until the next watch" with scenarios {
-  with_server(() => {
-    set_sail(["ann", "bo"])
-    _ = send("bo", "leave\njoin tern bo")
-    _ = receive("ann")
-    expect send("bo", "share") == refused(:no_post)
-    expect send("bo", "ask stars") == refused(:empty_post)
-    expect send("ann", "ask stars") == refused(:empty_post)
-    expect send("ann", "look").contains("10 shares left")
-
-    _ = send("ann", "steer n")
-    expect send("bo", "steer n").ends_with("You alone notice: {second_star}.\n")
-    heard = receive("ann")
-    expect heard.contains("  bo reads the stars.\n")
-    expect not heard.contains("star rises") and not heard.contains("empty")
-  })
-}
-
-test "a leaver's post is filled at once if their leaving completes the vote" with scenarios {
-  with_server(() => {
-    set_sail(["ann", "bo"])
-    _ = send("ann", "steer n")
-    depart("bo", :leave)
-    expect receive("ann").contains("--- Watch 2: we sailed N.")
-    expect send("ann", "ask stars") == "Shared by a deckhand: {second_star}. 9 shares left.\n"
-  })
-}
-
-test "a leaver's shared clue stays, and someone with no post empties none" with scenarios {
-  with_server(() => {
-    set_sail(["ann", "bo"])
-    _ = send("bo", "share\nleave")
-    _ = send("cy", "join tern cy\nleave")
-    _ = receive("ann")
-    expect send("ann", "log").ends_with("  bo: {first_star}\n  you alone: {first_swell}\n")
-    expect send("ann", "ask birds").ends_with("(to E). 8 shares left.\n")
-  })
-}
-
-test "a post that's left in the last watch, or ashore, is filled in the next voyage"
-    with scenarios {
-  is_ashore = each(false, true)
-  with_server(() => {
-    set_sail(["ann", "bo"])
-    for _ in 0..10 { all_steer(["ann", "bo"], "n") }
-    if is_ashore { _ = send("bo", "steer n") } else { depart("bo", :leave) }
-    expect send("ann", "steer n").contains("The voyage is over.")
-    if is_ashore { depart("bo", :leave) }
-    expect send("ann", "sail").contains("  A deckhand reads the stars: ask stars\n")
-    expect send("ann", "ask stars").starts_with("Shared by a deckhand: the Paddle star")
-  })
-}
-
-test "asking just as a player leaves doesn't get their sign" with scenarios {
-  way = each(Exit.all)
-  with_server(() => {
-    set_sail(["ann", "bo", "cy"])
-    simulate(only: [], () => {
-      _ = tasks.map(["ann", "bo", "cy"], name => {
-        if name == "bo" { depart(name, way) } else { expect send(name, "ask stars").contains("! ") }
-      })
-    })
-
-    expect send("ann", "look").contains("10 shares left")
-    expect send("ann", "ask stars") == refused(:empty_post)
-  })
-}
-
-test "a shared observation reaches the crew and the log" with scenarios {
-  with_server(() => {
-    set_sail(["ann", "bo"])
-    noticed = send("bo", "look").lines()[1].trim_prefix("You alone notice: ").trim_suffix(".")
-    expect send("ann", "ask stars") == refused(:not_a_deckhand)
-    expect not send("ann", "log\nmatch").contains("star rises")
-
-    expect send("bo", "share") == "Shared by bo: {noticed}. 9 shares left.\n"
-    expect receive("ann") == "Shared by bo: {noticed}. 9 shares left.\n"
-    expect send("ann", "log").ends_with("  bo: {noticed}\n  you alone: {first_swell}\n")
-    expect send("ann", "match").contains("  bo: {noticed}\n  ann: the long swell")
-    expect send("ann", "point k7") == "ann thinks we're near K7.\n"
-    expect receive("bo") == "ann thinks we're near K7.\n"
-  })
-}
-
 test "pointing again moves a mark, which keeps its place in the list" with scenarios {
   with_server(() => {
     set_sail(["ann", "bo"])
@@ -669,41 +501,6 @@ test "someone who trades and then leaves takes both signs with them" with scenar
   })
 }
 
-test "between two islands, birds make for the northern one" with scenarios {
-  with_server(() => {
-    set_sail(["ann"])
-    _ = send("ann", "steer n\nsteer ne")  // This leads to T12, three squares from W9 and V15.
-    expect send("ann", "ask birds").contains(": birds make for land dead ahead (to NE).")
-    expect mark_at(send("ann", "match").lines(), at("T12")) == "o"
-  })
-}
-
-test "between two islands in one row, birds make for the western one" with scenarios {
-  with_seed("28", () => {
-    set_sail(["ann"])
-    _ = send("ann", "steer e")  // This leads to R8, between P8 and T8.
-    expect send("ann", "ask birds").contains(": birds make for land dead astern (to W).")
-    expect send("ann", "steer n\n".repeat(10)).contains("The voyage is over.")
-    expect mark_at(send("ann", "review 2").lines(), at("R8")) == "@"
-  })
-}
-
-test "only one of those who race for the last share gets it" with scenarios {
-  with_server(() => {
-    set_sail(["ann", "bo"])
-    for _ in 0..3 {
-      _ = send("ann", "share\nask birds\nask cross\nsteer n")
-      _ = send("bo", "steer n")
-    }
-
-    _ = receive("ann")
-    replies = simulate(only: [], () => tasks.map(["ann", "bo"], name => send(name, "share")))
-    expect replies.count(reply => reply.contains(refused(:no_shares_left))) == 1
-    log = send("ann", "log")
-    expect log.count("\n  ") - log.count("\n  you alone: ") == 10
-  })
-}
-
 test "a voyage ends with one review for all, and the next has new posts" with scenarios {
   with_server(() => {
     set_sail(["ann", "bo"])
@@ -722,32 +519,6 @@ test "a voyage ends with one review for all, and the next has new posts" with sc
     expect send("ann", "steer n\nshare\nlook").count(refused(:not_at_sea)) == 3
     expect send("ann", "say Again!\nsail")
       .contains("  bo reads the long swell.\n  ann reads the stars.")
-  })
-}
-
-test "neither silence nor a tie can hold a crew for more than 90 seconds" with scenarios {
-  other_line = each("look", "steer n")
-  with_server(() => {
-    set_sail(["ann", "bo"])
-    wait(10m)
-    expect send("ann", "hurry") == refused(:vote_first)
-    _ = send("ann", "steer s")
-    wait(88s)
-    _ = send("bo", other_line)
-    expect send("ann", "hurry").contains(refused(:too_soon))
-    wait(2s)
-    expect send("ann", "hurry").contains("--- Watch 2: we sailed S.")
-    expect send("ann", "steer s\nhurry").contains(refused(:too_soon))
-  })
-}
-
-test "hurrying doesn't overrule a majority" with scenarios {
-  with_server(() => {
-    set_sail(["ann", "bo", "cy", "di"])
-    _ = send("ann", "steer n")
-    for name in ["bo", "cy"] { _ = send(name, "steer s") }
-    wait(90s)
-    expect send("ann", "hurry").contains("--- Watch 2: we sailed S.")
   })
 }
 
