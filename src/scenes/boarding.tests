@@ -1,8 +1,22 @@
 // Getting a seat in a canoe, and giving it up.
 import tasks
-import server/scenarios { wait }
+import server/scenarios { wait, write_bytes }
 import ../main { with_server }
 import ./players { Exit, board, depart, receive, refused, send, set_sail }
+
+test "a player can board, leave and quit without setting out" with scenarios {
+  with_server(() => {
+    _ = receive("ann")
+    expect send("ann", "join tern ann")
+      == "ann comes aboard. Crew: ann.\nWhen everyone is here, type: sail\n"
+    for line in ["log", "review", "chart stars"] { expect send("ann", line) == refused(:no_voyage) }
+    expect send("ann", "leave") == "You leave tern.\n"
+    expect send("ann", "leave") == refused(:not_aboard)
+
+    farewell = write_bytes("ann", "quit\n", 1s)
+    expect farewell.bytes().utf8_lossy() == "Fair winds.\n" and farewell.is_closed()
+  })
+}
 
 test "talk stays within a canoe" with scenarios {
   with_server(() => {

@@ -56,3 +56,14 @@ test "a mistake is explained, and the connection stays open" with scenarios {
     expect send("ann", "join shark ann") == refused(:already_aboard)
   })
 }
+
+test "a line can have 512 bytes, whichever way it ends" with scenarios {
+  return_mark = each("", "\r")
+  longest = "a".repeat(508)
+  with_server(() => {
+    board("tern", ["ann"])
+    expect send("ann", "say {longest}{return_mark}") == "ann says: {longest}\n"
+    expect send("ann", "say {longest}a{return_mark}") == "! That line is too long.\n"
+    expect send("ann", "say hi") == "ann says: hi\n"
+  })
+}

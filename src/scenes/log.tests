@@ -101,6 +101,25 @@ test "after the voyage, my unshared signs are still mine alone" with scenarios {
   })
 }
 
+test "someone who boards after a voyage gets its review and log, and can begin the next"
+    with scenarios {
+  with_server(() => {
+    set_sail(["ann"])
+    expect send("ann", "steer N\n".repeat(11)).contains("\nLOST. ")
+    expect send("bo", "join tern bo").ends_with("\nWhen everyone is here, type: sail\n")
+    _ = receive("ann")
+    expect send("bo", "review") == send("ann", "review")
+
+    log = send("bo", "log").lines()
+    expect log.size == 12 and log[0] == "Watch 1: sailed NW" and log[11] == "Watch 12: sailed N"
+    own_log = send("ann", "log").lines()
+    expect own_log.size == 12 + 11
+    expect own_log.filter(line => not line.starts_with("  you alone: ")) == log
+
+    expect send("bo", "sail").contains("  bo reads the long swell.\n  ann reads the stars.\n")
+  })
+}
+
 test "a voyage ends with one review for all, and the next has new posts" with scenarios {
   with_server(() => {
     set_sail(["ann", "bo"])

@@ -2,8 +2,9 @@
 import tasks
 import server/scenarios
 import ../fixtures { at, mark_at }
+import ../grid
 import ../main { with_seed, with_server }
-import ./players { Exit, all_steer, board, depart, receive, refused, send, set_sail }
+import ./players { Exit, all_steer, board, depart, receive, refused, send, set_sail, showing }
 import ./seed_7 { first_star, first_swell, second_star }
 
 test "each member is told only what they sense" with scenarios {
@@ -58,6 +59,19 @@ test "a shared observation reaches the crew and the log" with scenarios {
   })
 }
 
+test "with no shares left, a repeat is still called one, and a trade still works" with scenarios {
+  with_server(() => {
+    set_sail(["ann"])
+    _ = send("ann", "share\nsteer N\n".repeat(9))
+    expect send("ann", "steer N")
+      .contains("\n--- Watch 11: we sailed N. Water for 1 more watch, 1 share left. ---\n")
+    expect send("ann", "share").ends_with(". 0 shares left.\n")
+    expect send("ann", "share") == refused(:already_shared)
+    expect send("ann", "ask birds") == refused(:no_shares_left)
+    expect send("ann", "take birds").ends_with("\nYou alone notice: there are no birds.\n")
+  })
+}
+
 test "only one of those who race for the last share gets it" with scenarios {
   with_server(() => {
     set_sail(["ann", "bo"])
@@ -71,6 +85,22 @@ test "only one of those who race for the last share gets it" with scenarios {
     expect replies.count(reply => reply.contains(refused(:no_shares_left))) == 1
     log = send("ann", "log")
     expect log.count("\n  ") - log.count("\n  you alone: ") == 10
+  })
+}
+
+test "someone who has just boarded can match only what's been shared" with scenarios {
+  with_server(() => {
+    set_sail(["ann", "bo"])
+    board("tern", ["cy"])
+    expect send("ann", "look").contains("  bo reads the stars.\n  cy has just boarded.\n")
+    expect send("cy", "match") == refused(:nothing_to_match)
+
+    _ = send("bo", "share")
+    _ = receive("cy")
+    matched = send("cy", "match")
+    rows_13_to_15 = grid.squares.filter(square => 13 <= square.row + 1 <= 15)
+    expect showing("o", matched) == rows_13_to_15.map(square => square.label()).join(" ")
+    expect matched.ends_with(" that fits:\n  bo: {first_star}\n")
   })
 }
 

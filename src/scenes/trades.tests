@@ -167,6 +167,38 @@ test "the sign that I traded away stays mine until the next watch" with scenario
   })
 }
 
+// This leaves two posts with players, the long swell just traded, and the birds empty.
+fn ann_trades_and_cy_leaves() {
+  set_sail(["ann", "bo", "cy"])
+  take_turns([("ann", "take cross"), ("cy", "leave"), ("bo", "look")])
+}
+
+test "look says whose each post is, and only the trader may ask for her old sign" with scenarios {
+  with_server(() => {
+    ann_trades_and_cy_leaves()
+    players = "\n  ann reads the cross swell.\n  bo reads the stars.\n"
+    birds = "  The post for the birds is empty until the next watch.\n"
+    expect send("bo", "look").ends_with(
+      "{players}  A deckhand reads the long swell, and will answer you in the next watch.\n{birds}"
+    )
+    expect send("ann", "look")
+      .ends_with("{players}  A deckhand reads the long swell: ask swell\n{birds}")
+  })
+}
+
+test "someone who can't trade at all is told so, whoever has the post" with scenarios {
+  with_server(() => {
+    ann_trades_and_cy_leaves()
+    lines = ["take birds", "take stars", "take swell"]
+    for line in lines { expect send("ann", line) == refused(:already_traded) }
+
+    board("tern", ["cy"])
+    for line in lines { expect send("cy", line) == refused(:no_post) }
+    expect send("cy", "ask swell") == refused(:just_traded)
+    expect send("cy", "ask birds") == refused(:empty_post)
+  })
+}
+
 test "once my old sign is shared, its deckhand is like any other" with scenarios {
   lines = each("share\ntake birds", "take birds\nask swell", "share\ntake birds\nleave")
   with_server(() => {

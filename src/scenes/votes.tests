@@ -2,8 +2,8 @@
 import tasks
 import server/scenarios { wait }
 import ../main { with_server }
-import ./players { board, depart, receive, refused, send, set_sail }
-import ./seed_7 { second_swell }
+import ./players { board, depart, receive, refused, send, set_sail, take_turns }
+import ./seed_7 { second_star, second_swell }
 
 test "the canoe waits for every vote, and takes the heading with the most" with scenarios {
   with_server(() => {
@@ -48,6 +48,21 @@ test "neither silence nor a tie can hold a crew for more than 90 seconds" with s
     wait(2s)
     expect send("ann", "hurry").contains("--- Watch 2: we sailed S.")
     expect send("ann", "steer s\nhurry").contains(refused(:too_soon))
+  })
+}
+
+test "the crew is told who hurried, and then each gets the next watch" with scenarios {
+  with_server(() => {
+    set_sail(["ann", "bo"])
+    take_turns([("ann", "steer N"), ("bo", "look")])
+    wait(91s)
+    news = """
+        ann won't wait any longer.
+
+        --- Watch 2: we sailed N. Water for 10 more watches, 10 shares left. ---
+        """
+    expect send("ann", "hurry") == "{news}\nYou alone notice: {second_swell}.\n"
+    expect receive("bo") == "{news}\nYou alone notice: {second_star}.\n"
   })
 }
 
