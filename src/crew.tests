@@ -1,10 +1,17 @@
 import tasks
-import ./fixtures { mark_at, small_ocean }
+import ./fixtures { mark_at, steady_voyage }
 import ./senses
 import ./voyage { Stage }
 
 type Seat = Int where 0 <= it < 5
 type Move = board_or_leave | act(Action) | all_steer(Point)
+
+// A crew ashore, in which the player in seat n has the id n and the name pn.
+fn crew_of(size: Int) -> Crew {
+  var crew = Crew()
+  for seat in 0..size { _ = crew.join(PlayerId(seat), "p{seat}") }
+  crew
+}
 
 // Returns everything that the move caused anyone to be told.
 fn Crew.play(edit self, seat: Seat, move: Move, seed: u64) -> List<Message> fails Refusal {
@@ -16,18 +23,46 @@ fn Crew.play(edit self, seat: Seat, move: Move, seed: u64) -> List<Message> fail
     :act(action) => @act(id, action, seed, Clock.monotonic())
     :all_steer(heading) => {
       if not @is_at_sea() { return @set_out(seed) }
+      @first_vote_at = Clock.monotonic()
       for edit member in @members { member.vote = heading }
       @sail_if_agreed()
     }
   }
 }
 
+// The first player to have each sign in this watch. The rest are the deckhands'.
+type Owners = Map<Sense, Member>
+
+fn Crew.owners(self) -> Owners {
+  Map.of_pairs(@members.filter_map(member => (try member.post, member)))
+}
+
+fn Crew.with_new_owners(self, take owners: Owners) -> Owners {
+  for sense, owner in @owners() { _ = owners.get_or_insert(sense, owner) }
+  owners
+}
+
+// Until a sign is in the log, only its owner is told it, and nobody is told a deckhand's.
+fn expect_only_owners_told(voyage: Voyage, owners: Owners, messages: [Message]) {
+  for sense in Sense.all {
+    secret = words.observation(sense, voyage.observe(sense), voyage.watch().heading)
+    if words.log(voyage.log).contains(secret) { continue }
+    for message in messages {
+      if tells(message, voyage, secret) { expect owners.get(sense)?.id == message.to }
+    }
+  }
+}
+
+// In a log, this skips the earlier watches, where a sign from an old post may read the same.
+fn tells(message: Message, voyage: Voyage, secret: Str) -> Bool {
+  (message.text.cut_text("Watch {voyage.log.size}: sailed").1 else message.text).contains(secret)
+}
+
 test "whatever a crew does, nobody hears another's unshared observation" (
   seed: u64,
   moves: List<(Seat, Move)>,
 ) {
-  var crew = Crew()
-  for seat in 0..3 { _ = crew.join(PlayerId(seat), "p{seat}") }
+  var crew = crew_of(3)
   _ = crew.set_out(seed)
   var owners = crew.owners()
   for (seat, move) in moves {
@@ -36,19 +71,8 @@ test "whatever a crew does, nobody hears another's unshared observation" (
     messages = crew.play(seat, move, seed) catch _ { continue }
     voyage = crew.latest()
     owners = if voyage.log.size == watch { crew.with_new_owners(owners) } else { crew.owners() }
-    for sense in Sense.all {
-      secret = words.observation(sense, voyage.observe(sense), voyage.watch().heading)
-      if words.log(voyage.log).contains(secret) { continue }
-      for message in messages {
-        if tells(message, voyage, secret) { expect owners.get(sense)?.id == message.to }
-      }
-    }
+    expect_only_owners_told(voyage, owners, messages)
   }
-}
-
-// In a log, this skips the earlier watches, where a sign from an old post may read the same.
-fn tells(message: Message, voyage: Voyage, secret: Str) -> Bool {
-  (message.text.cut_text("Watch {voyage.log.size}: sailed").1 else message.text).contains(secret)
 }
 
 // The moves that change who is aboard, their posts, what's been shared, or the watch.
@@ -64,18 +88,6 @@ table move_for(change: Change) -> Move {
   :sail_on        => :all_steer(:n)
 }
 
-// The first player to have each sign in this watch. The rest are the deckhands'.
-type Owners = Map<Sense, Member>
-
-fn Crew.owners(self) -> Owners {
-  Map.of_pairs(@members.filter_map(member => (try member.post, member)))
-}
-
-fn Crew.with_new_owners(self, take owners: Owners) -> Owners {
-  for sense, owner in @owners() { _ = owners.get_or_insert(sense, owner) }
-  owners
-}
-
 fn Crew.has_traded_away(self, owner: Member) -> Bool {
   @members.any(member => member.id == owner.id and member.post is some(now) and now != owner.post)
 }
@@ -85,8 +97,7 @@ test "whoever comes, goes or trades, a player's sign is theirs for the watch unl
   last_seat: Seat,
   changes: Changes,
 ) {
-  var crew = Crew()
-  for seat in 0..=min(last_seat, 3) { _ = crew.join(PlayerId(seat), "p{seat}") }
+  var crew = crew_of(min(last_seat + 1, 4))
   _ = crew.set_out(seed)
   var owners = crew.owners(), traders = Set<PlayerId>()
   for (seat, change) in changes {
@@ -144,16 +155,14 @@ fn expect_secrets_kept(
   messages: [Message],
 ) {
   voyage = after.at_sea()
-  for sense, owner in after.with_new_owners(owners) {
+  owners_after = after.with_new_owners(owners)
+  expect_only_owners_told(voyage, owners_after, messages)
+  for sense, owner in owners_after {
     for clue in voyage.watch().clues {
       if clue.sense != sense or before.latest().watch().clues.has(clue) { continue }
       expect actor == owner.id
       expect clue.teller == if after.has_traded_away(owner) { "a deckhand" } else { owner.name[..] }
     }
-
-    secret = words.observation(sense, voyage.observe(sense), voyage.watch().heading)
-    if words.log(voyage.log).contains(secret) { continue }
-    expect messages.all(message => message.to == owner.id or not tells(message, voyage, secret))
   }
 }
 
@@ -195,8 +204,7 @@ test "whoever comes, goes or trades, a log has just the signs that its reader wa
   watches_before: Watches,
   changes: Changes,
 ) {
-  var crew = Crew(), diaries: Diaries = Map()
-  for seat in 0..=min(last_seat, 3) { _ = crew.join(PlayerId(seat), "p{seat}") }
+  var crew = crew_of(min(last_seat + 1, 4)), diaries: Diaries = Map()
   start = List.filled(watches_before + 1, (Seat(0), Change.sail_on))
   for (seat, change) in start + changes {
     messages = crew.play(seat, move_for(change), seed) catch _ { continue }
@@ -215,7 +223,7 @@ type Watches = Int where 0 <= it <= 11
 fn lone_sailor(current: Point) -> Crew {
   Crew {
     members: [Member { id: PlayerId(0), name: "ann", post: :long_swell }],
-    voyage: Voyage(small_ocean(), current, List.filled(12, :straight)),
+    voyage: steady_voyage(current),
   }
 }
 
@@ -270,8 +278,7 @@ test "in every watch, what's noticed, shared, logged and matched is true of the 
   seed: u64,
   plans: [Plan; 11],
 ) {
-  var crew = Crew()
-  for seat in 0..3 { _ = crew.join(PlayerId(seat), "p{seat}") }
+  var crew = crew_of(3)
   var briefings = crew.set_out(seed), log = List<Text>()
   sea = crew.latest().sea
   stages = true_stages(seed, plans)
@@ -320,8 +327,7 @@ test "a plot from home or from a right mark has the canoe on an o, whoever reads
   plans: [Plan; 11],
   guesses: [Guess; 11],
 ) {
-  var crew = Crew(), is_right = true
-  for seat in 0..3 { _ = crew.join(PlayerId(seat), "p{seat}") }
+  var crew = crew_of(3), is_right = true
   _ = crew.set_out(seed)
   stages = true_stages(seed, plans)
   for at, stage in stages[..stages.size - 1] {

@@ -1,6 +1,8 @@
-// A small ocean whose answers can be worked out by hand, and a reader for printed charts.
+// An ocean and a voyage that can be worked out by hand, and a reader for printed charts.
+import ./compass { Point }
 import ./grid { Square }
 import ./ocean { Ocean }
+import ./voyage { Voyage }
 
 pub fn at(label: Str) -> Square {
   Square.from_label(label) else panic("the label is on the chart")
@@ -15,6 +17,11 @@ pub fn small_ocean() -> Ocean {
     long_swell_from: :s,
     cross_swell_from: :ne,
   }
+}
+
+// The current never turns, and the first watch is sailed east.
+pub fn steady_voyage(current: Point, sea: Ocean = small_ocean()) -> Voyage {
+  Voyage(sea, current, List.filled(12, :straight))
 }
 
 // The two characters that a printed chart has for a square.

@@ -1,12 +1,12 @@
 import random
 import ./compass { Point, Turn }
-import ./fixtures { at, mark_at, small_ocean }
+import ./fixtures { at, mark_at, steady_voyage }
 import ./ocean
 import ./senses { Sense }
 
 // Runs east with a following current. From G10, the birds fly back west to home.
 fn easy_voyage(watches: Int) -> Voyage {
-  var voyage = Voyage(small_ocean(), :e, List.filled(12, :straight))
+  var voyage = steady_voyage(:e)
   _ = voyage.share("bo", :star)
   _ = voyage.share("ann", :long_swell)
   _ = voyage.share("cy", :birds)
@@ -27,7 +27,7 @@ test "the summary has the track, and what each clue left" {
 }
 
 test "a mark is judged by the watch's last clue, even one that came after it" {
-  var voyage = Voyage(small_ocean(), :e, List.filled(12, :straight))
+  var voyage = steady_voyage(:e)
   for (name, label) in [("cy", "G9"), ("bo", "G11"), ("ann", "G10")] {
     voyage.mark(name, at(label))
   }
@@ -66,7 +66,7 @@ test "only a watch that was sailed can be charted" {
 }
 
 test "a lost voyage says how far away the goal was" {
-  var voyage = Voyage(small_ocean(), :w, List.filled(12, :straight))
+  var voyage = steady_voyage(:w)
   for _ in 0..11 { voyage.sail(:e) }
   expect summary(voyage).lines().has("LOST. The water ran out at P10, 6 squares from Oruvel.")
 }
@@ -108,7 +108,7 @@ test "any voyage's review reads back as what happened" (
 
 test "a review reads back with all four signs shared in any watch" {
   (current, watch) = (each(Point.e, Point.w), each(1..12))  // One makes landfall, and one is lost.
-  var voyage = Voyage(small_ocean(), current, List.filled(12, :straight))
+  var voyage = steady_voyage(current)
   while voyage.outcome() is none {
     if voyage.log.size == watch {
       for sense in Sense.all { _ = voyage.share("ann", sense) }

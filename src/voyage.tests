@@ -1,8 +1,4 @@
-import ./fixtures { at, small_ocean }
-
-fn steady_voyage(current: Point) -> Voyage {
-  Voyage(small_ocean(), current, List.filled(12, Turn.straight))
-}
+import ./fixtures { at, small_ocean, steady_voyage }
 
 test "a following current brings landfall in six watches" {
   var voyage = steady_voyage(:e)
@@ -21,7 +17,7 @@ test "the water runs out after twelve watches" {
 }
 
 test "landfall in the last watch counts" {
-  var voyage = Voyage(Ocean { ..small_ocean(), goal: at("Q10") }, :w, List.filled(12, :straight))
+  var voyage = steady_voyage(:w, Ocean { ..small_ocean(), goal: at("Q10") })
   for _ in 0..11 { voyage.sail(:e) }
   expect voyage.outcome() == :landfall
 }
