@@ -1,0 +1,93 @@
+// What a member is shown: each watch's briefing, and `look`, `log`, `match` and `plot`. These may
+// hold the member's own signs, so each goes to them alone. None changes the crew.
+part of crew
+
+fn Crew.briefings(self) -> List<Message> {
+  voyage = @voyage else panic("a watch is part of a voyage")
+  @members.map(member => Message { to: member.id, text: "\n{briefing(voyage, member)}" })
+}
+
+fn briefing(voyage: Voyage, member: Member) -> Text {
+  heading = voyage.watch().heading
+  water = (voyages.max_watches - voyage.log.size).with_noun("more watch", "more watches")
+  shares = voyage.shares_left().with_noun("share", "shares")
+  sensed = match member.post {
+    some(sense) => notice(voyage, sense)
+    none => "You can vote now, and you'll have a post in the next watch."
+  }
+
+  title = "Watch {voyage.log.size}: we sailed {heading.label()}"
+  "--- {title}. Water for {water}, {shares} left. ---\n{sensed}"
+}
+
+fn notice(voyage: Voyage, sense: Sense) -> Text {
+  "You alone notice: {words.observation(sense, voyage.observe(sense), voyage.watch().heading)}."
+}
+
+fn Crew.look(self, member: Member) -> Text fails Refusal {
+  voyage = @at_sea()
+  marks = voyage.watch().marks.map(mark => "\n  {words.mark(mark)}").join("")
+  "{briefing(voyage, member)}\n{roll_call(@members, @empty_posts, @kept_from(member))}{marks}"
+}
+
+fn roll_call(members: [Member], empty_posts: [Sense], withheld: [Sense]) -> Text {
+  var lines = members.map(member => {
+    post = if member.post is some(sense) { "reads {sense.title}" } else { "has just boarded" }
+    vote = if member.vote is some(heading) { ", and would steer {heading.label()}" } else { "" }
+    "  {member.name} {post}{vote}."
+  })
+
+  for sense in Sense.all {
+    if empty_posts.has(sense) {
+      lines.push("  The post for {sense.title} is empty until the next watch.")
+    } else if withheld.has(sense) {
+      lines.push("  A deckhand reads {sense.title}, and will answer you in the next watch.")
+    } else if keeper_of(members, sense) is none {
+      lines.push("  A deckhand reads {sense.title}: ask {sense.word}")
+    }
+  }
+
+  lines.join("\n")
+}
+
+// The log as one member reads it, with what they alone noticed after each watch's shared clues.
+fn own_log(voyage: Voyage, member: Member) -> List<Watch> {
+  List.filled_by(voyage.log.size, at => {
+    var watch = copy voyage.log[at]
+    watch.clues.extend(unshared_signs(voyage, member, at, "you alone"))
+    watch
+  })
+}
+
+// This only reads the chart for a member. Carrying the position between watches is their job.
+fn match_signs(voyage: Voyage, member: Member) -> Text fails Refusal {
+  watch = voyage.watch()
+  known = known_signs(voyage, member)
+  if known.is_empty() { fail Refusal.nothing_to_match }
+  drawing = chart.draw(voyage.sea, square => {
+    if reckoning.fits(voyage.sea, square, watch.heading, known) { 'o' } else { none }
+  })
+
+  "{drawing}\no marks every square, near or far, that fits:{words.clues(known, watch.heading)}"
+}
+
+// The marks are those of `name`, but the signs are always the member's own.
+fn Crew.draw_plot(self, member: Member, name: Str) -> Text fails Refusal {
+  voyage = @at_sea()
+  is_known = @members.any(other => other.name == name)
+    or voyage.log.any(watch => watch.mark_of(name) is not none)
+  if not is_known { fail Refusal.unknown_name }
+  plot.draw(voyage.sea, voyage.log, name, known_signs(voyage, member))
+}
+
+// This watch's shared clues, and what else the member has sensed in it.
+fn known_signs(voyage: Voyage, member: Member) -> List<Clue> {
+  voyage.watch().clues + unshared_signs(voyage, member, voyage.log.size - 1, member.name)
+}
+
+fn unshared_signs(voyage: Voyage, member: Member, at: Size, teller: Str) -> List<Clue> {
+  // Nobody is briefed on the watch that ends a voyage.
+  if at == voyage.log.size - 1 and voyage.outcome() is not none { return [] }
+  unshared = member.posts_in(at).filter(sense => not voyage.log[at].is_shared(sense))
+  unshared.map(sense => Clue { teller, sense, observation: voyage.observed_in(at, sense) })
+}
