@@ -145,20 +145,20 @@ fn Crew.begin_watch(edit self) -> List<Message> {
 }
 
 fn Crew.point(edit self, member: Member, square: Square) -> List<Message> fails Refusal {
-  if not @is_at_sea() { fail Refusal.not_at_sea }
-  edit voyage = @voyage else panic("the crew is at sea")
+  edit voyage = @at_sea()
   if member.post is not none { voyage.mark(member.name, square) }
   to_all(@members, "{member.name} thinks we're near {square.label()}.")
 }
 
 fn Crew.is_at_sea(self) -> Bool { @voyage is some(voyage) and voyage.outcome() is none }
 
-fn Crew.at_sea(self) -> read Voyage fails Refusal {
+// Each command that needs a voyage under way begins with this, so that's the first reason given.
+fn Crew.at_sea(self) -> edit Voyage fails Refusal {
   if not @is_at_sea() { fail Refusal.not_at_sea }
   @latest()
 }
 
-fn Crew.latest(self) -> read Voyage fails Refusal { @voyage else fail Refusal.no_voyage }
+fn Crew.latest(self) -> edit Voyage fails Refusal { @voyage else fail Refusal.no_voyage }
 
 fn Crew.seat_of(self, id: PlayerId) -> Size {
   @members.find_where(member => member.id == id) else panic("the player is in this crew")

@@ -27,13 +27,13 @@ spec fn only_gains_posts(before: [Member], after: [Member], watch_at: Size) -> B
 }
 
 fn Crew.share(edit self, member: Member) -> List<Message> fails Refusal {
-  if not @is_at_sea() { fail Refusal.not_at_sea }
+  _ = @at_sea()
   @announce(member.name, member.post else fail Refusal.no_post)
 }
 
 // Deckhands keep the posts that are neither a player's nor empty, and speak only when asked.
 fn Crew.ask_deckhand(edit self, member: Member, sense: Sense) -> List<Message> fails Refusal {
-  if not @is_at_sea() { fail Refusal.not_at_sea }
+  _ = @at_sea()
   if keeper_of(@members, sense) is not none { fail Refusal.not_a_deckhand }
   if @empty_posts.has(sense) { fail Refusal.empty_post }
   if @is_kept_from(member, sense) { fail Refusal.just_traded }
@@ -41,7 +41,7 @@ fn Crew.ask_deckhand(edit self, member: Member, sense: Sense) -> List<Message> f
 }
 
 fn Crew.announce(edit self, teller: Str, sense: Sense) -> List<Message> fails Refusal {
-  edit voyage = @voyage else panic("the crew is at sea")
+  edit voyage = @at_sea()
   clue = voyage.share(teller, sense)
   shares = voyage.shares_left().with_noun("share", "shares")
   to_all(@members, "Shared by {words.clue(clue, voyage.watch().heading)}. {shares} left.")

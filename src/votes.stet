@@ -5,14 +5,14 @@ const patience = 90s
 
 fn Crew.vote(edit self, member: Member, heading: Point, now: MonotonicTime) -> List<Message>
     fails Refusal {
-  if not @is_at_sea() { fail Refusal.not_at_sea }
+  _ = @at_sea()
   @members[@seat_of(member.id)].vote = heading
   if @first_vote_at is none { @first_vote_at = now }
   to_all(@members, words.votes(member.name, heading)) + @sail_if_agreed()
 }
 
 fn Crew.hurry(edit self, member: Member, now: MonotonicTime) -> List<Message> fails Refusal {
-  if not @is_at_sea() { fail Refusal.not_at_sea }
+  _ = @at_sea()
   own = member.vote else fail Refusal.vote_first
   began = @first_vote_at else panic("a vote has been cast")
   if now - began < patience { fail Refusal.too_soon }
