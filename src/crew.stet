@@ -77,7 +77,7 @@ pub fn Crew.join(edit self, id: PlayerId, name: Name) -> List<Message> fails Ref
 pub fn Crew.leave(edit self, id: PlayerId) -> List<Message> {
   member = @members.remove(@seat_of(id))
   if member.post is some(sense) { @empty_posts.push(sense) }
-  if @old_secret(member) is some(sense) { @empty_posts.push(sense) }
+  if @just_traded(member) is some(sense) { @empty_posts.push(sense) }
   to_all(@members, words.leaves(member.name)) + @sail_if_agreed()
 }
 
@@ -138,10 +138,15 @@ fn Crew.embark(edit self, take voyage: Voyage) -> List<Message> {
 
 fn Crew.begin_watch(edit self) -> List<Message> {
   voyage = @voyage else panic("a watch is part of a voyage")
-  (members, announcement) = give_out_posts(@members, voyage.log.size - 1)
-  @members = members
+  has_new_posts = @members.any(member => member.post is none)
+  @members = give_out_posts(@members, voyage.log.size - 1)
   @empty_posts = []
-  announcement + @briefings()
+  @announce_posts(has_new_posts) + @briefings()
+}
+
+// If anyone has a new post, everyone is told who has which.
+fn Crew.announce_posts(self, has_new_posts: Bool) -> List<Message> {
+  if has_new_posts { to_all(@members, @roll_call(none)) } else { [] }
 }
 
 fn Crew.point(edit self, member: Member, square: Square) -> List<Message> fails Refusal {

@@ -1,20 +1,45 @@
 // Who reads which sign, and the commands that share a sign or trade a post.
 part of crew
 
-// If anyone gets a new post, everyone is told who has which.
-fn give_out_posts(take members: List<Member>, watch_at: Size) -> (List<Member>, List<Message>) {
-  claim only_gains_posts(old members, result.0, watch_at)
+// Whose a post is, in this watch. Only a deckhand's can be asked for or taken.
+type Holder =
+  | player
+  | nobody       // It's empty, since its player left.
+  | just_traded  // A deckhand has the post, but its sign is still another player's secret.
+  | deckhand
 
-  if members.all(member => member.post is not none) { return (members, []) }
+// To the player who has just traded a post away, it's a deckhand's like any other. With no
+// `asker`, the answer is for the whole crew.
+fn Crew.holder_of(self, sense: Sense, asker: PlayerId?) -> Holder {
+  if has_player(@members, sense) { return :player }
+  if @empty_posts.has(sense) { return :nobody }
+  is_anothers = @members.any(other => asker != other.id and @just_traded(other) == sense)
+  if is_anothers { :just_traded } else { :deckhand }
+}
+
+fn has_player(members: [Member], sense: Sense) -> Bool {
+  members.any(member => member.post == sense)
+}
+
+// The post that a member traded away in this watch, unless its sign has been shared.
+fn Crew.just_traded(self, member: Member) -> Sense? {
+  sense = (try member.old_post).sense
+  voyage = try @voyage
+  if member.posted_at != voyage.log.size - 1 or voyage.watch().is_shared(sense) { return none }
+  sense
+}
+
+fn give_out_posts(take members: List<Member>, watch_at: Size) -> List<Member> {
+  claim only_gains_posts(old members, result, watch_at)
+
   for sense in Sense.all {
-    if keeper_of(members, sense) is not none { continue }
+    if has_player(members, sense) { continue }
     edit member = members.first_where(each => each.post is none) else break
     member.post = sense
     member.posted_at = watch_at
   }
 
-  announcement = to_all(members, roll_call(members, [], []))
-  (members, announcement)
+  members
 }
 
 // Each member stays as they were, or had no post and takes one in this watch.
@@ -31,13 +56,14 @@ fn Crew.share(edit self, member: Member) -> List<Message> fails Refusal {
   @announce(member.name, member.post else fail Refusal.no_post)
 }
 
-// Deckhands keep the posts that are neither a player's nor empty, and speak only when asked.
 fn Crew.ask_deckhand(edit self, member: Member, sense: Sense) -> List<Message> fails Refusal {
   _ = @at_sea()
-  if keeper_of(@members, sense) is not none { fail Refusal.not_a_deckhand }
-  if @empty_posts.has(sense) { fail Refusal.empty_post }
-  if @is_kept_from(member, sense) { fail Refusal.just_traded }
-  @announce("a deckhand", sense)
+  match @holder_of(sense, member.id) {
+    :player => fail Refusal.not_a_deckhand
+    :nobody => fail Refusal.empty_post
+    :just_traded => fail Refusal.just_traded
+    :deckhand => @announce("a deckhand", sense)
+  }
 }
 
 fn Crew.announce(edit self, teller: Str, sense: Sense) -> List<Message> fails Refusal {
@@ -51,9 +77,12 @@ fn Crew.trade(edit self, member: Member, sense: Sense) -> List<Message> fails Re
   voyage = @at_sea()
   post = member.post else fail Refusal.no_post
   if member.old_post is not none { fail Refusal.already_traded }
-  if keeper_of(@members, sense) is not none { fail Refusal.post_taken }
-  if @empty_posts.has(sense) { fail Refusal.empty_post }
-  if @is_kept_from(member, sense) { fail Refusal.just_traded }
+  match @holder_of(sense, member.id) {
+    :player => fail Refusal.post_taken
+    :nobody => fail Refusal.empty_post
+    :just_traded => fail Refusal.just_traded
+    :deckhand => {}
+  }
 
   (watch_at, sensed) = (voyage.log.size - 1, notice(voyage, sense))
   edit trader = @members[@seat_of(member.id)]
@@ -61,27 +90,6 @@ fn Crew.trade(edit self, member: Member, sense: Sense) -> List<Message> fails Re
   trader.post = sense
   trader.posted_at = watch_at
   to_all(@members, "{member.name} now reads {sense.title}.") + to_one(member.id, sensed)
-}
-
-// The sign that a member traded away in this watch, unless it's been shared. It's still their
-// observation, so its deckhand mustn't give it to anyone else.
-fn Crew.old_secret(self, member: Member) -> Sense? {
-  sense = (try member.old_post).sense
-  voyage = try @voyage
-  if member.posted_at != voyage.log.size - 1 or voyage.watch().is_shared(sense) { return none }
-  sense
-}
-
-fn Crew.is_kept_from(self, member: Member, sense: Sense) -> Bool {
-  @members.any(other => other.id != member.id and @old_secret(other) == sense)
-}
-
-fn Crew.kept_from(self, member: Member) -> List<Sense> {
-  Sense.all.filter(sense => @is_kept_from(member, sense))
-}
-
-fn keeper_of(members: [Member], sense: Sense) -> read Member? {
-  members.first_where(member => member.post == sense)
 }
 
 // The posts that a member had in the watch at this position in the log, the old one first.

@@ -93,6 +93,7 @@ pub fn setting_out_leaks_nothing(
   second = b.embark(other)
 
   proof same_briefing(a, b, viewer)
+  proof same_roll_call(a, b, none)
   proof_only(
     if one.sea == other.sea and one.log == other.log {
       know_alike(a, b)

@@ -12,7 +12,7 @@ proof fn leaving_is_safe(a: Crew, b: Crew, viewer: PlayerId, actor: PlayerId) {
   members = a.members.without(seat)
   news = to_all(members, words.leaves(a.members[seat].name))
   empty_posts =
-    with_post(with_post(a.empty_posts, a.members[seat].post), a.old_secret(a.members[seat]))
+    with_post(with_post(a.empty_posts, a.members[seat].post), a.just_traded(a.members[seat]))
   (one, other) = (Crew { ..a, members, empty_posts }, Crew { ..b, members, empty_posts })
   fewer_look_alike(a, b, viewer, one, other, seat)
   prove follows(one, news, count_votes(members), first)
@@ -74,7 +74,7 @@ proof fn trading_is_safe(a: Crew, b: Crew, viewer: PlayerId, actor: PlayerId, ev
   (first, second) = (effect(a, actor, event), effect(b, actor, event))
   :act(:trade(sense), _, _) = event else return
   member = a.member(actor) else return
-  same_secrets(a, b, member, sense)
+  same_holder(a, b, member.id, sense)
   if first.reply is :refused(_) {
     prove first.reply == second.reply and first.crew == a and second.crew == b
     return
@@ -101,7 +101,7 @@ proof fn asking_is_safe(a: Crew, b: Crew, viewer: PlayerId, actor: PlayerId, eve
   (first, second) = (effect(a, actor, event), effect(b, actor, event))
   :act(:ask(sense), _, _) = event else return
   member = a.member(actor) else return
-  same_secrets(a, b, member, sense)
+  same_holder(a, b, member.id, sense)
   if first.reply is :refused(_) {
     prove first.reply == second.reply and first.crew == a and second.crew == b
     return
@@ -120,23 +120,29 @@ proof fn looking_is_safe(a: Crew, b: Crew, viewer: PlayerId, actor: PlayerId, ev
   require effect(a, actor, event) returns _ and effect(b, actor, event) returns _
   claim leaks_nothing(a, effect(a, actor, event), effect(b, actor, event), viewer)
 
-  if actor != viewer { return }
-  member = a.member(actor) else return
-  prove every sense: Sense {
-    a.is_kept_from(member, sense) == b.is_kept_from(member, sense)
-  } by {
-    same_secrets(a, b, member, sense)
-  }
-
-  prove a.kept_from(member) == b.kept_from(member)
+  same_roll_call(a, b, actor)
 }
 
-// Which signs are kept from a member doesn't depend on what they are.
-proof fn same_secrets(a: Crew, b: Crew, member: Member, sense: Sense) {
+proof fn same_roll_call(a: Crew, b: Crew, reader: PlayerId?) {
+  claim if know_alike(a, b)
+      and a.roll_call(reader) returns first
+      and b.roll_call(reader) returns second {
+    first == second
+  }
+
+  if not know_alike(a, b) { return }
+  prove every sense: Sense { a.holder_of(sense, reader) == b.holder_of(sense, reader) } by {
+    same_holder(a, b, reader, sense)
+  }
+}
+
+// Whose a post is doesn't depend on what its sign is.
+proof fn same_holder(a: Crew, b: Crew, asker: PlayerId?, sense: Sense) {
   require know_alike(a, b)
-  claim a.is_kept_from(member, sense) == b.is_kept_from(member, sense)
-  claim a.is_open_to(member.id, sense)
-    == (a.is_deckhands(sense) and not a.is_kept_from(member, sense))
+  claim a.holder_of(sense, asker) == b.holder_of(sense, asker)
+  claim if asker is some(player) {
+    a.is_open_to(player, sense) == (a.holder_of(sense, asker) == :deckhand)
+  }
 }
 
 proof fn plotting_is_safe(a: Crew, b: Crew, viewer: PlayerId, actor: PlayerId, event: Event) {
@@ -197,6 +203,7 @@ proof fn tally_is_safe(
   claim leaks_nothing(a, first, second, viewer)
 
   same_briefing(first.crew, second.crew, viewer)
+  same_roll_call(first.crew, second.crew, none)
   if tally is :agreed(heading) and first.reply is :told(one) and second.reply is :told(other) {
     same_memories(
       a,

@@ -27,27 +27,27 @@ fn notice(voyage: Voyage, sense: Sense) -> Text {
 fn Crew.look(self, member: Member) -> Text fails Refusal {
   voyage = @at_sea()
   marks = voyage.watch().marks.map(mark => "\n  {words.mark(mark)}").join("")
-  "{briefing(voyage, member)}\n{roll_call(@members, @empty_posts, @kept_from(member))}{marks}"
+  "{briefing(voyage, member)}\n{@roll_call(member.id)}{marks}"
 }
 
-fn roll_call(members: [Member], empty_posts: [Sense], withheld: [Sense]) -> Text {
-  var lines = members.map(member => {
+fn Crew.roll_call(self, reader: PlayerId?) -> Text {
+  players = @members.map(member => {
     post = if member.post is some(sense) { "reads {sense.title}" } else { "has just boarded" }
     vote = if member.vote is some(heading) { ", and would steer {heading.label()}" } else { "" }
     "  {member.name} {post}{vote}."
   })
 
-  for sense in Sense.all {
-    if empty_posts.has(sense) {
-      lines.push("  The post for {sense.title} is empty until the next watch.")
-    } else if withheld.has(sense) {
-      lines.push("  A deckhand reads {sense.title}, and will answer you in the next watch.")
-    } else if keeper_of(members, sense) is none {
-      lines.push("  A deckhand reads {sense.title}: ask {sense.word}")
-    }
-  }
+  others = Sense.all.filter_map(sense => spare_post_line(sense, @holder_of(sense, reader)))
+  (players + others).join("\n")
+}
 
-  lines.join("\n")
+fn spare_post_line(sense: Sense, holder: Holder) -> Text? {
+  match holder {
+    :player => none
+    :nobody => "  The post for {sense.title} is empty until the next watch."
+    :just_traded => "  A deckhand reads {sense.title}, and will answer you in the next watch."
+    :deckhand => "  A deckhand reads {sense.title}: ask {sense.word}"
+  }
 }
 
 // The log as one member reads it, with what they alone noticed after each watch's shared clues.

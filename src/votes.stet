@@ -97,7 +97,8 @@ fn Crew.end_watch(edit self, heading: Point) -> List<Message> {
 
 // The canoe sails one watch. If it's still at sea, votes start again and everyone is briefed.
 spec fn sails_on(before: Crew, after: Crew, heading: Point, messages: [Message]) -> Bool {
-  (members, announcement) = give_out_posts(without_votes(before.members), before.watch_number())
+  members = give_out_posts(without_votes(before.members), before.watch_number())
+  has_new_posts = before.members.any(member => member.post is none)
   before.voyage is some(earlier)
     and after.voyage is some(later)
     and later.sea == earlier.sea
@@ -105,11 +106,12 @@ spec fn sails_on(before: Crew, after: Crew, heading: Point, messages: [Message])
     and later.carries_on(earlier)
     and after.first_vote_at is none
     and if after.is_at_sea() {
-      after.briefings() returns _
+      after.announce_posts(has_new_posts) returns _
+        and after.briefings() returns _
         and after.members == members
         and only_gains_posts(without_votes(before.members), after.members, earlier.log.size)
         and after.empty_posts.is_empty()
-        and messages == announcement + after.briefings()
+        and messages == after.announce_posts(has_new_posts) + after.briefings()
     }
 }
 
