@@ -6,10 +6,11 @@ part events, privacy, privacy_lemmas
 import ./chart
 import ./command { Action, Name }
 import ./compass { Point }
+import ./evidence { Evidence, PrivateSign }
 import ./grid { Square }
 import ./help
 import ./plot
-import ./reckoning { Clue, Mark, Watch }
+import ./reckoning { Mark, Watch }
 import ./refusal { Refusal }
 import ./review
 import ./senses { Sense }
@@ -109,7 +110,7 @@ pub fn Crew.act(
     :chart(some(sense)) => to_one(id, chart.signs(@latest().sea, sense))
     :match_signs => to_one(id, match_signs(@at_sea(), member))
     :plot(name) => to_one(id, @draw_plot(member, name else member.name))
-    :log => to_one(id, words.log(own_log(@latest(), member)))
+    :log => to_one(id, own_log(@latest(), member))
     :review(none) => to_one(id, review.summary(@latest()))
     :review(some(watch)) => to_one(id, review.one_watch(@latest(), watch))
   }

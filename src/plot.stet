@@ -1,9 +1,10 @@
 // Carries a player's guess forward to this watch. It's given nothing but the chart, the crew's log
 // and the signs that its reader knows.
 import ./chart
+import ./evidence { Evidence, explains_evidence }
 import ./grid { Square }
 import ./ocean { Ocean }
-import ./reckoning { Clue, Watch, explains, is_in_reach }
+import ./reckoning { Watch, is_in_reach }
 import ./words
 
 // Where a plot begins: at the mark of the watch with this number, or at home, which is watch 0.
@@ -16,20 +17,20 @@ pub data Plot {
   fitting: List<Square>,  // Those in reach that fit the signs.
 }
 
-pub fn Plot.new(sea: Ocean, log: [Watch], name: Str, signs: [Clue]) -> Plot {
+pub fn Plot.new(sea: Ocean, log: [Watch], name: Str, known: Evidence) -> Plot {
   require not log.is_empty()
   claim is_start(sea, log, name, result.start)
   claim every square: Square {
     is_reached = is_in_reach(result.start.square, log[result.start.watch..], square)
     result.in_reach.has(square) == is_reached
       and result.fitting.has(square)
-        == (is_reached and explains(sea, square, log[log.size - 1].heading, signs))
+        == (is_reached and explains_evidence(sea, square, log[log.size - 1].heading, known))
   }
 
   marks = log[..log.size - 1].map(watch => watch.mark_of(name))
   start = latest_mark(marks) else Start { watch: 0, square: sea.home }
   in_reach = reckoning.in_reach(start.square, log[start.watch..])
-  fitting = reckoning.narrow(sea, in_reach, log[log.size - 1].heading, signs)
+  fitting = in_reach.filter(square => known.fits(sea, square, log[log.size - 1].heading))
   Plot { marks, start, in_reach, fitting }
 }
 
@@ -59,8 +60,8 @@ pub fn Plot.symbol(self, square: Square) -> Char? {
   chart.watch_letter(try @marks.find_last_where(mark => mark == square))
 }
 
-pub fn draw(sea: Ocean, log: [Watch], name: Str, signs: [Clue]) -> Text {
-  plot = Plot(sea, log, name, signs)
+pub fn draw(sea: Ocean, log: [Watch], name: Str, known: Evidence) -> Text {
+  plot = Plot(sea, log, name, known)
   drawing = chart.draw(sea, square => plot.symbol(square))
   origin = match plot.start.watch {
     0 => "home"
@@ -70,10 +71,10 @@ pub fn draw(sea: Ocean, log: [Watch], name: Str, signs: [Clue]) -> Text {
   reach = plot.in_reach.size.with_noun("square", "squares")
   counts = "From {origin}: {reach} in reach, and the signs fit {plot.fitting.size}."
   legend = "o in reach, and fits   x in reach, but doesn't fit   a, b, ... {name}'s earlier marks"
-  used = if signs.is_empty() {
+  used = if known.is_empty() {
     "You have no signs in this watch, so all fit."
   } else {
-    "The signs used:{words.clues(signs, log[log.size - 1].heading)}"
+    "The signs used:{words.signs_used(known, log[log.size - 1].heading)}"
   }
 
   warning = if plot.fitting.is_empty() { "\nThat mark was wrong. Try: match" } else { "" }

@@ -23,7 +23,7 @@ pub proof fn no_event_leaks(a: Crew, b: Crew, viewer: PlayerId, actor: PlayerId,
     :act(:hurry, _, _) => hurrying_is_safe(a, b, viewer, actor, event)
     :act(:log, _, _) => logging_is_safe(a, b, viewer, actor, event)
     :act(:point(_), _, _) => { prove leaks_nothing(a, first, second, viewer) }
-    :act(:share, _, _) => { prove leaks_nothing(a, first, second, viewer) }
+    :act(:share, _, _) => sharing_is_safe(a, b, viewer, actor, event)
     :act(:ask(_), _, _) => asking_is_safe(a, b, viewer, actor, event)
     :act(:trade(_), _, _) => trading_is_safe(a, b, viewer, actor, event)
     :act(:plot(_) | :match_signs, _, _) => plotting_is_safe(a, b, viewer, actor, event)

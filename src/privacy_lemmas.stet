@@ -89,6 +89,28 @@ proof fn trading_is_safe(a: Crew, b: Crew, viewer: PlayerId, actor: PlayerId, ev
   prove read_alike(first.reply, second.reply, viewer)
 }
 
+proof fn sharing_is_safe(a: Crew, b: Crew, viewer: PlayerId, actor: PlayerId, event: Event) {
+  require look_alike(a, b, viewer), event is :act(:share, _, _)
+  require every sense: Sense {
+    if a.may_share(actor, event, sense) { sense_alike(a, b, sense) }
+  }
+
+  require effect(a, actor, event) returns _ and effect(b, actor, event) returns _
+  claim leaks_nothing(a, effect(a, actor, event), effect(b, actor, event), viewer)
+
+  (first, second) = (effect(a, actor, event), effect(b, actor, event))
+  if first.reply is :refused(_) {
+    prove first.reply == second.reply and first.crew == a and second.crew == b
+    return
+  }
+
+  prove second.reply is :told(_)
+  prove know_alike(first.crew, second.crew)
+  prove feel_alike(first.crew, second.crew, viewer)
+  prove remember_alike(first.crew, second.crew, viewer)
+  prove read_alike(first.reply, second.reply, viewer)
+}
+
 proof fn asking_is_safe(a: Crew, b: Crew, viewer: PlayerId, actor: PlayerId, event: Event) {
   require look_alike(a, b, viewer), event is :act(:ask(_), _, _)
   require every sense: Sense {
@@ -153,7 +175,7 @@ proof fn plotting_is_safe(a: Crew, b: Crew, viewer: PlayerId, actor: PlayerId, e
   if actor != viewer { return }
   member = a.member(actor) else return
   if a.voyage is some(one) and b.voyage is some(other) {
-    same_unshared_signs(one, other, member, one.log.size - 1, member.name)
+    same_private_signs(one, other, member, one.log.size - 1)
   }
 }
 
@@ -174,18 +196,18 @@ proof fn same_log(one: Voyage, other: Voyage, member: Member) {
   claim own_log(one, member) == own_log(other, member)
 
   prove every at in 0..one.log.size {
-    if unshared_signs(one, member, at, "you alone") returns first
-        and unshared_signs(other, member, at, "you alone") returns second {
+    if private_signs(one, member, at) returns first
+        and private_signs(other, member, at) returns second {
       first == second
     }
   }
 }
 
-proof fn same_unshared_signs(one: Voyage, other: Voyage, member: Member, at: Size, teller: Str) {
+proof fn same_private_signs(one: Voyage, other: Voyage, member: Member, at: Size) {
   require one.log == other.log and one.outcome() == other.outcome() and at < one.log.size
   require recalls_alike(one, other, member)
-  claim if unshared_signs(one, member, at, teller) returns first
-      and unshared_signs(other, member, at, teller) returns second {
+  claim if private_signs(one, member, at) returns first
+      and private_signs(other, member, at) returns second {
     first == second
   }
 }

@@ -115,7 +115,7 @@ pub fn in_reach(start: Square, watches: [Watch]) -> List<Square> {
 }
 
 // Keeps the squares where all of these clues could have been sensed.
-pub fn narrow(sea: Ocean, squares: [Square], heading: Point, clues: [Clue]) -> List<Square> {
+fn narrow(sea: Ocean, squares: [Square], heading: Point, clues: [Clue]) -> List<Square> {
   claim every square: Square {
     result.has(square) == (squares.has(square) and explains(sea, square, heading, clues))
   }

@@ -50,13 +50,13 @@ fn spare_post_line(sense: Sense, holder: Holder) -> Text? {
   }
 }
 
-// The log as one member reads it, with what they alone noticed after each watch's shared clues.
-fn own_log(voyage: Voyage, member: Member) -> List<Watch> {
-  List.filled_by(voyage.log.size, at => {
-    var watch = copy voyage.log[at]
-    watch.clues.extend(unshared_signs(voyage, member, at, "you alone"))
-    watch
+// The crew's log, with what the member alone noticed in each watch.
+fn own_log(voyage: Voyage, member: Member) -> Text {
+  entries = List.filled_by(voyage.log.size, at => {
+    words.log_entry(at, voyage.log[at], private_signs(voyage, member, at))
   })
+
+  entries.join("\n")
 }
 
 // This only reads the chart for a member. Carrying the position between watches is their job.
@@ -65,10 +65,10 @@ fn match_signs(voyage: Voyage, member: Member) -> Text fails Refusal {
   known = known_signs(voyage, member)
   if known.is_empty() { fail Refusal.nothing_to_match }
   drawing = chart.draw(voyage.sea, square => {
-    if reckoning.fits(voyage.sea, square, watch.heading, known) { 'o' } else { none }
+    if known.fits(voyage.sea, square, watch.heading) { 'o' } else { none }
   })
 
-  "{drawing}\no marks every square, near or far, that fits:{words.clues(known, watch.heading)}"
+  "{drawing}\no marks every square, near or far, that fits:{words.signs_used(known, watch.heading)}"
 }
 
 // The marks are those of `name`, but the signs are always the member's own.
@@ -80,14 +80,18 @@ fn Crew.draw_plot(self, member: Member, name: Str) -> Text fails Refusal {
   plot.draw(voyage.sea, voyage.log, name, known_signs(voyage, member))
 }
 
-// This watch's shared clues, and what else the member has sensed in it.
-fn known_signs(voyage: Voyage, member: Member) -> List<Clue> {
-  voyage.watch().clues + unshared_signs(voyage, member, voyage.log.size - 1, member.name)
+fn known_signs(voyage: Voyage, member: Member) -> Evidence {
+  Evidence {
+    clues: voyage.watch().clues,
+    reader: member.name,
+    private_signs: private_signs(voyage, member, voyage.log.size - 1),
+  }
 }
 
-fn unshared_signs(voyage: Voyage, member: Member, at: Size, teller: Str) -> List<Clue> {
+// What the member sensed in the watch at this position in the log, and hasn't shared.
+fn private_signs(voyage: Voyage, member: Member, at: Size) -> List<PrivateSign> {
   // Nobody is briefed on the watch that ends a voyage.
   if at == voyage.log.size - 1 and voyage.outcome() is not none { return [] }
   unshared = member.posts_in(at).filter(sense => not voyage.log[at].is_shared(sense))
-  unshared.map(sense => Clue { teller, sense, observation: voyage.observed_in(at, sense) })
+  unshared.map(sense => PrivateSign { sense, observation: voyage.observed_in(at, sense) })
 }

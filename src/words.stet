@@ -1,5 +1,6 @@
 // Puts observations, the crew's log and its news into words.
 import ./compass { Point }
+import ./evidence { Evidence, PrivateSign }
 import ./reckoning { Clue, Mark, Watch }
 import ./senses { Observation, Sense }
 
@@ -20,22 +21,35 @@ pub fn clue(shared: Clue, heading: Point) -> Text {
   "{shared.teller}: {observation(shared.sense, shared.observation, heading)}"
 }
 
-// Each goes on a new line, below a title.
-pub fn clues(listed: [Clue], heading: Point) -> Text {
-  listed.map(each => "\n  {clue(each, heading)}").join("")
+fn private_sign(label: Str, sign: PrivateSign, heading: Point) -> Text {
+  "{label}: {observation(sign.sense, sign.observation, heading)}"
+}
+
+// Each sign goes on a new line, below a title.
+pub fn signs_used(known: Evidence, heading: Point) -> Text {
+  var text = ""
+  for shared in known.clues { text.add("\n  {clue(shared, heading)}") }
+  for sign in known.private_signs { text.add("\n  {private_sign(known.reader, sign, heading)}") }
+  text
 }
 
 pub fn mark(made: Mark) -> Text { "{made.name} pointed at {made.square.label()}" }
 
+// The log that the whole crew knows.
 pub fn log(watches: [Watch]) -> Text {
-  var lines = List<Text>()
-  for at, watch in watches {
-    lines.push("Watch {at + 1}: sailed {watch.heading.label()}")
-    for shared in watch.clues { lines.push("  {clue(shared, watch.heading)}") }
-    for made in watch.marks { lines.push("  {mark(made)}") }
+  List.filled_by(watches.size, at => log_entry(at, watches[at], [])).join("\n")
+}
+
+// The watch at this position in the log, for a reader with these private signs in it.
+pub fn log_entry(at: Size, watch: Watch, private_signs: [PrivateSign]) -> Text {
+  var text = "Watch {at + 1}: sailed {watch.heading.label()}"
+  for shared in watch.clues { text.add("\n  {clue(shared, watch.heading)}") }
+  for sign in private_signs {
+    text.add("\n  {private_sign("you alone", sign, watch.heading)}")
   }
 
-  lines.join("\n")
+  for made in watch.marks { text.add("\n  {mark(made)}") }
+  text
 }
 
 pub fn leaves(name: Str) -> Text { "{name} leaves the canoe." }
