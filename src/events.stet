@@ -155,11 +155,12 @@ pub proof fn the_canoe_is_on_an_o(voyage: Voyage, reader: Member, name: Str, pla
   require voyage.was_at(voyage.log.size, place)
   claim if known_signs(voyage, reader) returns signs
       and plot.Plot.new(voyage.sea, voyage.log, name, signs) returns drawn
-      and (drawn.start.watch == 0 or voyage.was_at(drawn.start.watch, drawn.start.square)) {
+      and (drawn.start.marked_at is none
+        or (drawn.start.marked_at is some(at) and voyage.was_at(at + 1, drawn.start.square))) {
     drawn.symbol(place) == 'o'
   } by {
     drawn = plot.Plot.new(voyage.sea, voyage.log, name, known_signs(voyage, reader))
-    voyages.the_canoe_is_in_reach(voyage, drawn.start.watch, drawn.start.square, place)
+    voyages.the_canoe_is_in_reach(voyage, drawn.start.watches_before(), drawn.start.square, place)
   }
 }
 

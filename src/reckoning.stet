@@ -12,6 +12,8 @@ pub data Clue { teller: Text, sense: Sense, observation: Observation }
 pub data Mark { name: Text, square: Square }
 
 // An entry in the log: the heading that was sailed, and the clues and marks from where that led.
+// The code refers to a watch by its position in the log, from 0, in a name such as `at` or
+// `posted_at`. Players count from 1, so that's added as it's printed.
 pub data Watch { heading: Point, clues: List<Clue> = [], marks: List<Mark> = [] }
 
 pub fn Watch.is_shared(self, sense: Sense) -> Bool { @clues.any(clue => clue.sense == sense) }

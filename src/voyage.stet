@@ -246,16 +246,16 @@ proof fn track_is_possible(voyage: Voyage, watches: Int) {
   if watches > 0 { track_is_possible(voyage, watches - 1) }
 }
 
-// Where the canoe was in the watch with this number, or at home for 0. Only proofs can ask.
-pub spec fn Voyage.was_at(self, watch: Int, square: Square) -> Bool {
-  0 <= watch < @track.size and @track[watch].place == square
+// Where the canoe was once it had sailed this many watches. Only proofs can ask.
+pub spec fn Voyage.was_at(self, watches: Int, square: Square) -> Bool {
+  0 <= watches < @track.size and @track[watches].place == square
 }
 
-pub proof fn the_canoe_is_in_reach(voyage: Voyage, watch: Int, start: Square, place: Square) {
-  require voyage.was_at(watch, start), voyage.was_at(voyage.log.size, place)
-  claim is_in_reach(start, voyage.log[watch..], place)
+pub proof fn the_canoe_is_in_reach(voyage: Voyage, watches: Int, start: Square, place: Square) {
+  require voyage.was_at(watches, start), voyage.was_at(voyage.log.size, place)
+  claim is_in_reach(start, voyage.log[watches..], place)
 
-  track_is_a_drift(voyage, watch, voyage.log.size)
+  track_is_a_drift(voyage, watches, voyage.log.size)
 }
 
 proof fn track_is_a_drift(voyage: Voyage, from: Int, to: Int) {
