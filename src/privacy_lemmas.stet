@@ -1,7 +1,10 @@
-// Lemmas for privacy.stet. Leaving, voting and hurrying each tell everyone the same news, and then
-// follow a tally of the votes, which doesn't depend on where the canoe is.
+// Lemmas for privacy.stet. Each `…_is_safe` proves one kind of event for `no_event_leaks`: those
+// that can end a watch, those that share or trade, and those that only show something. The lemmas
+// named `same_…` each show that one thing comes out the same in two crews that look alike.
 part of crew
 
+// Leaving, voting and hurrying each tell everyone the same news, and then follow a tally of the
+// votes, which doesn't depend on where the canoe is.
 proof fn leaving_is_safe(a: Crew, b: Crew, viewer: PlayerId, actor: PlayerId) {
   require look_alike(a, b, viewer)
   require effect(a, actor, :leave) returns _ and effect(b, actor, :leave) returns _

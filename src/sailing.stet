@@ -2,7 +2,7 @@
 import ./compass { Point, Turn }
 import ./grid { Square }
 
-pub const speed = 2
+const speed = 2
 
 // Everything about a canoe that its crew can't see. The current flows toward `current`.
 pub data Canoe { place: Square, current: Point }

@@ -3,8 +3,8 @@ import ./compass { Point, Side, Turn }
 import ./grid { Row, Square }
 import ./ocean { Ocean }
 
-pub const lee_length = 5
-pub const bird_range = 3
+const lee_length = 5
+const bird_range = 3
 const rows_per_star = 3
 
 pub table Sense | word: Str | title: Str {

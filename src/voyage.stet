@@ -132,6 +132,9 @@ pub fn Voyage.observe(self, sense: Sense) -> Observation {
 // What could be sensed in the watch at this position in the log.
 pub fn Voyage.observed_in(self, at: Size, sense: Sense) -> Observation {
   require at < @log.size
+
+  // This repeats the body on purpose. It's the promise that a past sign comes from the true place
+  // and heading of its own watch, so that an edit which reads any other fails to prove.
   claim result == senses.observe(@sea, sense, @track[at + 1].place, @log[at].heading)
 
   senses.observe(@sea, sense, @track[at + 1].place, @log[at].heading)

@@ -52,6 +52,8 @@ pub fn log_entry(at: Size, watch: Watch, private_signs: [PrivateSign]) -> Text {
   text
 }
 
+// These three can be followed by a new watch. The lemmas in privacy_lemmas.stet have to name the
+// same text to find where that begins, so it's here. Other news is worded where it's sent.
 pub fn leaves(name: Str) -> Text { "{name} leaves the canoe." }
 pub fn votes(name: Str, heading: Point) -> Text { "{name} would steer {heading.label()}." }
 pub fn hurries(name: Str) -> Text { "{name} won't wait any longer." }
