@@ -1,25 +1,14 @@
 // The state that all connections share: who is in which canoe, and what each has yet to be sent.
 // A change runs on a draft, so a refusal or a panic leaves the state as it was.
 import shared_state { SharedState, Table, Tx, Visitor }
-import tasks
 import ./command { Action, Name }
 import ./crew { Crew, Message, PlayerId }
+import ./outbox { Outbox }
 import ./refusal { Refusal }
-
-const max_outbox_size = 64 << 10
-const missed_lines = "! You fell behind, and missed some lines. To catch up: look, log or review\n"
-const output_added = tasks.Notify.new()
-const output_taken = tasks.Notify.new()
 
 pub shared port Shared = SharedState<Harbor>
 
-pub data Outbox {
-  text: Text = "",
-  reply_size: Size = 0,   // How much of `text` the player's own lines caused.
-  is_last: Bool = false,  // The connection ends once `text` has been sent.
-}
-
-data Player { canoe: Name? = none, outbox: Outbox = Outbox {} }
+data Player { canoe: Name? = none, outbox: Outbox = Outbox() }
 
 pub type Harbor {
   players: Table<PlayerId, Player> = Table(),
@@ -36,12 +25,6 @@ fn Harbor.visit_tables(edit self, edit visitor: Visitor) {
 pub fn new(fixed_seed: u64?) -> SharedState<Harbor> {
   shared_state.new(Harbor { fixed_seed }, Harbor.visit_tables)
 }
-
-// This is woken when there's news in the player's outbox. Whoever adds replies wakes it for those.
-pub fn output_for(id: PlayerId) -> tasks.Notify { output_added.derive(Int(id)) }
-
-// This is woken whenever the player's outbox is emptied.
-pub fn room_for(id: PlayerId) -> tasks.Notify { output_taken.derive(Int(id)) }
 
 pub fn Harbor.connect(edit self) -> PlayerId {
   id = PlayerId(@next_id)
@@ -86,36 +69,23 @@ fn Harbor.deliver(edit self, edit tx: Tx, actor: PlayerId, messages: [Message]) 
     if message.to == actor {
       @reply(actor, message.text)
     } else {
-      @players.at_to_edit(message.to).outbox.add(message.text)
-      tx.wake_all(output_for(message.to))
+      @players.at_to_edit(message.to).outbox.add_news(edit tx, message.to, message.text)
     }
   }
 }
 
 pub fn Harbor.reply(edit self, id: PlayerId, text: Str) {
-  edit outbox = @players.at_to_edit(id).outbox
-  outbox.add(text)
-  outbox.reply_size += text.size + 1
-}
-
-fn Outbox.add(edit self, line: Str) {
-  // Anyone aboard can fill this, so a full outbox mustn't cost the player their seat.
-  if @text.size + line.size > max_outbox_size { self = Outbox { text: missed_lines } }
-  @text.add("{line}\n")
+  @players.at_to_edit(id).outbox.add_reply(text)
 }
 
 // The player leaves now, and their connection ends once their outbox has been sent.
 pub fn Harbor.dismiss(edit self, edit tx: Tx, id: PlayerId) {
   if @players.at_to_edit(id).canoe.take() is some(canoe) { @remove_from_crew(edit tx, id, canoe) }
-  @players.at_to_edit(id).outbox.is_last = true
-  tx.wake_all(output_for(id))
+  @players.at_to_edit(id).outbox.close(edit tx, id)
 }
 
-pub fn Harbor.has_output(self, id: PlayerId) -> Bool { @players.at(id).outbox != Outbox {} }
+pub fn Harbor.outbox(self, id: PlayerId) -> read Outbox { @players.at(id).outbox }
 
-pub fn Harbor.reply_size(self, id: PlayerId) -> Size { @players.at(id).outbox.reply_size }
-
-pub fn Harbor.take_outbox(edit self, edit tx: Tx, id: PlayerId) -> Outbox {
-  tx.wake_all(room_for(id))
-  replace(edit @players.at_to_edit(id).outbox, Outbox {})
+pub fn Harbor.take_outbox(edit self, id: PlayerId) -> Outbox {
+  replace(edit @players.at_to_edit(id).outbox, Outbox())
 }

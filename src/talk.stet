@@ -8,18 +8,10 @@ import ./command { Command }
 import ./crew { PlayerId }
 import ./harbor { Shared }
 import ./help
-import ./link as links { Link }
+import ./outbox { Hold }
 import ./refusal { Refusal }
 
 const max_line_size = 512
-
-// After a batch of replies, a player's next line is held until the batch goes out, or a long burst
-// would overflow their outbox. Holds use up `max_hold`, which is earned back by the time between
-// lines and by each batch that goes out. So someone who reads 256 KB a second gets every reply,
-// and a slower reader skips some but has their lines run on time.
-const batch_size = 32 << 10
-const max_hold = 1s
-const hold_per_batch = 125ms
 
 pub const options: listener.Options = listener.Options {
   idle_timeout: 1h,  // People think, and wait for their friends.
@@ -40,7 +32,8 @@ pub fn handle_connection(edit connection: listener.Connection) {
   session = Session { id: shared_state.change(Shared, (state, _) => state.connect()) }
   (id, socket) = (session.id, connection.socket)
   reply(id, help.welcome)
-  (ending, _) = tasks.all(() => hear_out(edit connection, id), () => send_outbox(socket, id))
+  (ending, _) =
+    tasks.all(() => hear_out(edit connection, id), () => outbox.send_until_closed(socket, id))
   if ending is some(reason) { fail reason }
 }
 
@@ -54,13 +47,13 @@ fn hear_out(edit connection: listener.Connection, id: PlayerId) -> EndReason? {
 }
 
 fn run_lines(edit connection: listener.Connection, id: PlayerId) fails EndReason {
-  var hold_left = max_hold
+  var hold = Hold(id)
   loop {
     // The replies to a burst of lines go out together.
-    if not connection.buffered().has('\n') { harbor.output_for(id).wake_all() }
+    if not connection.buffered().has('\n') { outbox.flush(id) }
     began = Clock.monotonic()
     next = next_line(edit connection, id)
-    hold_left = min(hold_left + (Clock.monotonic() - began), max_hold)
+    hold.earn_back(Clock.monotonic() - began)
 
     if next is some(line) and not line.trim().is_empty() {
       {
@@ -72,7 +65,7 @@ fn run_lines(edit connection: listener.Connection, id: PlayerId) fails EndReason
       }
     }
 
-    hold_for_replies(id, edit hold_left)
+    hold.wait_for_room()
 
     // What this line told the crew goes out before the next is run.
     if tasks.sleep(0s) is not :woke { fail EndReason.aborted }
@@ -86,45 +79,6 @@ fn next_line(edit connection: listener.Connection, id: PlayerId) -> List<u8>? {
     connection.skip_line()
     reply(id, "! That line is too long.")
     none
-  }
-}
-
-// If there's a batch of replies in the outbox, waits for it to be taken.
-fn hold_for_replies(id: PlayerId, edit hold_left: Duration) {
-  if reply_size(id) < batch_size { return }
-  harbor.output_for(id).wake_all()
-
-  // Even the shortest wait can take a millisecond, and a burst has thousands of lines.
-  if hold_left <= 0s { return }
-  deadline = Clock.monotonic() + hold_left
-  was_taken = harbor.room_for(id).wait(hold_left) is :woke
-  hold_left = deadline - Clock.monotonic()
-  if was_taken { hold_left += hold_per_batch }
-}
-
-fn reply_size(id: PlayerId) -> Size { shared_state.read(Shared, state => state.reply_size(id)) }
-
-// A shutdown cancels this as soon as the player has no line to run, so it sends as a cleanup.
-fn send_outbox(socket: net.ConnId, id: PlayerId) fails EndReason {
-  var link = Link(socket, harbor.output_for(id))
-  loop {
-    has_output = harbor.output_for(id).wait_until(
-      if link.is_clear() { forever } else { links.check_interval },
-      () => shared_state.read(Shared, state => state.has_output(id)),
-    )
-
-    if has_output {
-      outbox = shared_state.change(Shared, (state, tx) => state.take_outbox(edit tx, id))
-
-      // Pacing is for a crewmate's flood, and would only hold up a player's own burst.
-      as_cleanup(
-        () => link.send(outbox.text, () => outbox.reply_size + reply_size(id) < batch_size)
-      )
-      if outbox.is_last { return }
-    } else {
-      if tasks.is_canceled() { return }
-      link.check()
-    }
   }
 }
 
