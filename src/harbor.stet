@@ -26,28 +26,37 @@ pub fn new(fixed_seed: u64?) -> SharedState<Harbor> {
   shared_state.new(Harbor { fixed_seed }, Harbor.visit_tables)
 }
 
-pub fn Harbor.connect(edit self) -> PlayerId {
+pub fn Harbor.add_player(edit self) -> PlayerId {
   id = PlayerId(@next_id)
   @next_id += 1
   @players.put(id, Player {})
   id
 }
 
-pub fn Harbor.disconnect(edit self, edit tx: Tx, id: PlayerId) {
-  @dismiss(edit tx, id)
+// The player gives up any seat now, and their connection ends once their outbox has been sent.
+pub fn Harbor.close_after_sending(edit self, edit tx: Tx, id: PlayerId) {
+  @free_seat(edit tx, id)
+  @players.at_to_edit(id).outbox.close(edit tx, id)
+}
+
+// Their connection has ended, so whatever is in their outbox is dropped.
+pub fn Harbor.remove_player(edit self, edit tx: Tx, id: PlayerId) {
+  @free_seat(edit tx, id)
   @players.remove(id)
 }
 
-pub fn Harbor.join(edit self, edit tx: Tx, id: PlayerId, canoe: Name, name: Name) fails Refusal {
+pub fn Harbor.join_canoe(edit self, edit tx: Tx, id: PlayerId, canoe: Name, name: Name)
+    fails Refusal {
   if @players.at(id).canoe is not none { fail Refusal.already_aboard }
   messages = @crews.get_or_insert(canoe, Crew()).join(id, name)
   @players.at_to_edit(id).canoe = canoe
   @deliver(edit tx, id, messages)
 }
 
-pub fn Harbor.leave(edit self, edit tx: Tx, id: PlayerId) fails Refusal {
-  canoe = @players.at_to_edit(id).canoe.take() else fail Refusal.not_aboard
-  @remove_from_crew(edit tx, id, canoe)
+// The player stays connected, and may join another.
+pub fn Harbor.leave_canoe(edit self, edit tx: Tx, id: PlayerId) fails Refusal {
+  canoe = @players.at(id).canoe else fail Refusal.not_aboard
+  @free_seat(edit tx, id)
   @reply(id, "You leave {canoe}.")
 }
 
@@ -58,7 +67,8 @@ pub fn Harbor.act(edit self, edit tx: Tx, id: PlayerId, action: Action) fails Re
   @deliver(edit tx, id, messages)
 }
 
-fn Harbor.remove_from_crew(edit self, edit tx: Tx, id: PlayerId, canoe: Str) {
+fn Harbor.free_seat(edit self, edit tx: Tx, id: PlayerId) {
+  canoe = @players.at_to_edit(id).canoe.take() else return
   messages = @crews.at_to_edit(canoe).leave(id)
   if @crews.at(canoe).is_empty() { @crews.remove(canoe) }
   @deliver(edit tx, id, messages)
@@ -76,12 +86,6 @@ fn Harbor.deliver(edit self, edit tx: Tx, actor: PlayerId, messages: [Message]) 
 
 pub fn Harbor.reply(edit self, id: PlayerId, text: Str) {
   @players.at_to_edit(id).outbox.add_reply(text)
-}
-
-// The player leaves now, and their connection ends once their outbox has been sent.
-pub fn Harbor.dismiss(edit self, edit tx: Tx, id: PlayerId) {
-  if @players.at_to_edit(id).canoe.take() is some(canoe) { @remove_from_crew(edit tx, id, canoe) }
-  @players.at_to_edit(id).outbox.close(edit tx, id)
 }
 
 pub fn Harbor.outbox(self, id: PlayerId) -> read Outbox { @players.at(id).outbox }

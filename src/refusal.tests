@@ -4,6 +4,7 @@ fn words_of(reason: Refusal) -> Str { reason.message }
 test words_of {
   :unknown_command  => "That isn't a command. Try: help"
   :unprintable      => "That line has characters that can't be shown."
+  :too_long         => "That line is too long."
   :bad_name         => "Type: join CANOE NAME, each of 1 to 20 letters or digits."
   :not_aboard       => "Board a canoe first: join CANOE NAME"
   :already_aboard   => "You're already aboard. To change canoes, first: leave"

@@ -1,5 +1,6 @@
-// Handles one connection. One task runs each line that arrives, and another sends what's in the
-// player's outbox, so a player who is behind in reading can still act.
+// Handles one connection, with two tasks, so that a player who is behind in reading can still act.
+// One reads each line and runs it in the harbor, which puts the reply in the player's outbox and
+// any news in their crewmates'. The other sends what's in the outbox, as outbox.stet describes.
 import net
 import shared_state
 import tasks
@@ -22,14 +23,14 @@ pub const options: listener.Options = listener.Options {
 }
 
 // However the connection ends, dropping its Session frees the player's seat.
-unique type Session { id: PlayerId } cleanup disconnect(id)
+unique type Session { id: PlayerId } cleanup remove_player(id)
 
-fn disconnect(id: PlayerId) {
-  shared_state.change(Shared, (state, tx) => state.disconnect(edit tx, id))
+fn remove_player(id: PlayerId) {
+  shared_state.change(Shared, (state, tx) => state.remove_player(edit tx, id))
 }
 
 pub fn handle_connection(edit connection: listener.Connection) {
-  session = Session { id: shared_state.change(Shared, (state, _) => state.connect()) }
+  session = Session { id: shared_state.change(Shared, (state, _) => state.add_player()) }
   (id, socket) = (session.id, connection.socket)
   reply(id, help.welcome)
   (ending, _) =
@@ -42,14 +43,14 @@ pub fn handle_connection(edit connection: listener.Connection) {
 fn hear_out(edit connection: listener.Connection, id: PlayerId) -> EndReason? {
   var ending: EndReason? = none
   run_lines(edit connection, id) catch reason { ending = reason }
-  shared_state.change(Shared, (state, tx) => state.dismiss(edit tx, id))
+  shared_state.change(Shared, (state, tx) => state.close_after_sending(edit tx, id))
   ending
 }
 
 fn run_lines(edit connection: listener.Connection, id: PlayerId) fails EndReason {
   var hold = Hold(id)
   loop {
-    // The replies to a burst of lines go out together.
+    // With no more lines here, the burst is over, and its replies can go out together.
     if not connection.buffered().has('\n') { outbox.flush(id) }
     began = Clock.monotonic()
     next = next_line(edit connection, id)
@@ -61,7 +62,7 @@ fn run_lines(edit connection: listener.Connection, id: PlayerId) fails EndReason
         run(id, order)
         if order is :quit { return }
       } catch reason {
-        reply(id, "! {reason.message}")
+        refuse(id, reason)
       }
     }
 
@@ -77,7 +78,7 @@ fn next_line(edit connection: listener.Connection, id: PlayerId) -> List<u8>? {
   connection.mark_idle()
   connection.read_line(max_line_size) catch :too_long {
     connection.skip_line()
-    reply(id, "! That line is too long.")
+    refuse(id, :too_long)
     none
   }
 }
@@ -87,11 +88,13 @@ fn run(id: PlayerId, order: Command) fails Refusal {
     :help => state.reply(id, help.commands)
     :rules => state.reply(id, help.rules)
     :quit => state.reply(id, "Fair winds.")
-    :join(canoe, name) => state.join(edit tx, id, canoe, name)
-    :leave => state.leave(edit tx, id)
+    :join(canoe, name) => state.join_canoe(edit tx, id, canoe, name)
+    :leave => state.leave_canoe(edit tx, id)
     :aboard(action) => state.act(edit tx, id, action)
   })
 }
+
+fn refuse(id: PlayerId, reason: Refusal) { reply(id, "! {reason.message}") }
 
 fn reply(id: PlayerId, text: Str) {
   shared_state.change(Shared, (state, _) => state.reply(id, text))

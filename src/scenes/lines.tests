@@ -50,7 +50,7 @@ test "a mistake is explained, and the connection stays open" with scenarios {
     _ = receive("ann")
     expect send("ann", "dance") == refused(:unknown_command)
     expect send("ann", "say hi") == refused(:not_aboard)
-    expect send("ann", "x".repeat(5000)) == "! That line is too long.\n"
+    expect send("ann", "x".repeat(5000)) == refused(:too_long)
     expect send("ann", "  ") == ""
     board("tern", ["ann"])
     expect send("ann", "join shark ann") == refused(:already_aboard)
@@ -63,7 +63,7 @@ test "a line can have 512 bytes, whichever way it ends" with scenarios {
   with_server(() => {
     board("tern", ["ann"])
     expect send("ann", "say {longest}{return_mark}") == "ann says: {longest}\n"
-    expect send("ann", "say {longest}a{return_mark}") == "! That line is too long.\n"
+    expect send("ann", "say {longest}a{return_mark}") == refused(:too_long)
     expect send("ann", "say hi") == "ann says: hi\n"
   })
 }
