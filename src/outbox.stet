@@ -6,7 +6,8 @@
 // 2. The sender is woken. News wakes it at once, and replies wait for `flush`, so that those to a
 //    burst of lines go out together.
 // 3. If replies pile up, a `Hold` delays the player's next line, so that they aren't skipped.
-// 4. `send_until_closed` takes all that's waiting, and gives it to the player's link.
+// 4. `send_until_closed` takes all that's waiting, and gives it to the player's link. That paces a
+//    flood (pacer.stet), and gives up on a player who receives nothing (link.stet).
 import net
 import shared_state { Tx }
 import tasks
@@ -99,11 +100,11 @@ pub fn Hold.wait_for_room(edit self) {
 pub fn send_until_closed(socket: net.ConnId, id: PlayerId) fails EndReason {
   var link = Link(socket, ready(id))
   loop {
-    // Until all that was sent has arrived, the link needs checking even with nothing more to send.
-    timeout = if link.is_clear() { forever } else { links.check_interval }
+    // Until all that was sent has arrived, the link needs tending even with nothing more to send.
+    timeout = if link.is_clear() { forever } else { links.tend_interval }
     if not ready(id).wait_until(timeout, () => has_output(id)) {
       if tasks.is_canceled() { return }
-      link.check()
+      link.tend()
       continue
     }
 
