@@ -120,7 +120,9 @@ test "a leaver's marks can be plotted, and go to whoever takes the name" with sc
 test "a leaver can be plotted only if they made a mark, if just in this watch" with scenarios {
   with_server(() => {
     set_sail(["ann", "bo", "cy"])
-    take_turns([("bo", "point S14\nleave"), ("cy", "leave"), ("ann", "look")])
+    _ = send("bo", "point S14")
+    for player in ["bo", "cy"] { depart(player, :leave) }
+    _ = receive("ann")
     expect send("ann", "plot bo").contains("From home: 8 squares in reach")
     expect send("ann", "plot cy") == refused(:unknown_name)
   })

@@ -123,7 +123,8 @@ test "of three who take one post at once, one gets it and its sign" with scenari
 test "a leaver's post can't be taken until the next watch" with scenarios {
   with_server(() => {
     set_sail(["ann", "bo"])
-    take_turns([("bo", "leave"), ("ann", "look")])
+    depart("bo", :leave)
+    _ = receive("ann")
     expect send("ann", "take stars") == refused(:empty_post)
     expect send("ann", "steer n\ntake stars").ends_with("You alone notice: {second_star}.\n")
   })
@@ -170,7 +171,9 @@ test "the sign that I traded away stays mine until the next watch" with scenario
 // This leaves two posts with players, the long swell just traded, and the birds empty.
 fn ann_trades_and_cy_leaves() {
   set_sail(["ann", "bo", "cy"])
-  take_turns([("ann", "take cross"), ("cy", "leave"), ("bo", "look")])
+  _ = send("ann", "take cross")
+  depart("cy", :leave)
+  for player in ["ann", "bo"] { _ = receive(player) }
 }
 
 test "look says whose each post is, and only the trader may ask for her old sign" with scenarios {
