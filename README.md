@@ -86,7 +86,7 @@ Any player who receives nothing for a minute, while something is waiting for the
 
 ### If you read slowly
 
-You count as receiving while your system acknowledges something each minute. If you send many lines at once, you get every reply as long as you read at full speed, which is 256 KB a second. Your vote may wait behind a huge burst of your own.
+You count as receiving while your system acknowledges something each minute. If you send many lines at once, you get every reply as long as you read at full speed, which is 256 KB a second. Your lines then run at the pace that you read, so your vote may wait behind a huge burst of your own.
 
 ## What you can rely on
 
